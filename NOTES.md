@@ -1,0 +1,17 @@
+# Notes
+
+## Open questions
+- The spec doesn't say how exhibit numbers are given. A caption's number is its position in the collection, from 0. A museum with gaps in its numbering packs an empty caption for each gap.
+- The spec doesn't ask for a checksum, and there is none. Damage that leaves a caption well formed gives wrong text instead of a refusal.
+
+## Rules that must always hold
+1. Every caption reads back exactly as it was packed, in any order, even if it's empty or the whole collection uses one symbol.
+2. No code within the length limit would make the captions smaller.
+3. The tables decode any bits just as walking the code one bit at a time would.
+4. Impossible code lengths, and a caption that runs past its bounds, are refused. Damaged bytes never crash or hang the guide.
+5. Reading a caption doesn't depend on any other caption's bits.
+6. Reading a caption allocates nothing, and the decoder's tables fit in a few kilobytes.
+
+## Other rules
+- Code lengths that leave some bit patterns unused count as impossible, since the packer never writes them and so they can only be damage. The exceptions are no symbols at all, and a lone symbol, whose code is the single bit 0.
+- The same captions always pack to the same bytes. Of two bytes that are equally common, the lower never has the shorter code.

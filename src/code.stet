@@ -3,7 +3,8 @@
 // Codes are given out in order of length and then of symbol. Each is the one before it plus 1, with
 // zeros added on the right if it's longer.
 
-import ./lengths { Lengths, max_length, symbol_count }
+import ./bits
+import ./lengths { Counts, Lengths, max_length, symbol_count }
 
 // Either the lengths ask for more codes than there are, or they leave some unused.
 pub type ImpossibleLengths = oversubscribed | incomplete
@@ -30,6 +31,32 @@ pub fn Code.new(lengths: Lengths) -> Code fails ImpossibleLengths {
   }
 
   Code { lengths, words }
+}
+
+// Returns how many bits it takes to encode bytes that have these counts.
+pub fn Code.bit_count(self, counts: Counts) -> Size {
+  var total = 0
+  for symbol, count in counts { total += count * Int(@lengths[symbol]) }
+  total
+}
+
+// Writes the code of each byte. They all have to have one.
+pub fn Code.encode(self, caption: [u8], edit writer: bits.Writer) {
+  // Three of the longest codes fit in one field.
+  for group in 0..caption.size / 3 {
+    var joined = u64(0), width = 0
+    for i in 0..3 {
+      symbol = caption[3 * group + i]
+      joined = (joined << @lengths[symbol]) | u64(@words[symbol])
+      width += @lengths[symbol]
+    }
+
+    writer.put(joined, width)
+  }
+
+  for symbol in caption.last_items(caption.size % 3) {
+    writer.put(@words[symbol], @lengths[symbol])
+  }
 }
 
 // How many patterns of the longest length there are. A code of n bits begins 1 in 2^n of them.

@@ -1,4 +1,4 @@
-// Code lengths for the tests of several modules.
+// Sample data for the tests of several modules.
 
 import random
 import ./lengths { Length, Lengths, max_length, symbol_count }
@@ -31,4 +31,21 @@ pub fn random_lengths(seed: u32) -> Lengths {
   var lengths = lengths_of(leaves)
   rng.shuffle(edit lengths)
   lengths
+}
+
+// Some bytes that all have codes. Long codes are as likely as short ones.
+pub fn random_caption(lengths: Lengths, seed: u32, size: Size) -> List<u8> {
+  var rng = random.new(seed)
+  symbols = List.filled_by(symbol_count, symbol => u8(symbol)).filter(symbol => lengths[symbol] > 0)
+  List.filled_by(size, _ => symbols[rng.below(symbols.size)])
+}
+
+// Turns 0s and 1s into bytes, highest bit first, and pads the last with zeros.
+pub fn bytes_of(spelled: Str) -> List<u8> {
+  var bytes = List.filled(spelled.size.ceil_div(8), u8(0))
+  for at, digit in spelled.bytes {
+    if digit == '1' { bytes[at / 8] |= u8(0x80) >> (at % 8) }
+  }
+
+  bytes
 }

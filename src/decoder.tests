@@ -1,0 +1,147 @@
+import ./lengths { Length }
+import ./samples { lengths_of, random_caption, random_lengths }
+
+// The plain decoder. It has only the lengths, and shares nothing with the tables or with Code.
+type Walker { symbols_by_length: List<List<u8>> }
+
+fn Walker.new(lengths: Lengths) -> Walker {
+  var symbols_by_length = List.filled(16, List<u8>())
+  for symbol, length in lengths { symbols_by_length[length].push(u8(symbol)) }
+  Walker { symbols_by_length }
+}
+
+// Walks down the code's tree a bit at a time. At each depth, the leftmost nodes are the symbols of
+// that length, and the rest have two children each.
+fn Walker.next(self, bytes: [u8], edit at: Int, end: Int) -> u8 fails DecodeError {
+  var node = 0
+  for depth in 1..=15 {
+    if at == end { fail :cut_short }
+    node = 2 * node + Int((bytes[at / 8] >> (7 - at % 8)) & 1)
+    at += 1
+    leaves = @symbols_by_length[depth]
+    if node < leaves.size { return leaves[node] }
+    if depth == 1 and @symbols_by_length[2..].all(deeper => deeper.is_empty()) { break }
+    node -= leaves.size
+  }
+
+  fail :unknown_code
+}
+
+// How a decoding ended, and what the output held afterward.
+data Outcome { size: Int?, error: DecodeError? = none, output: List<u8> }
+
+const blank = u8(0xaa)
+
+fn by_walking(lengths: Lengths, bytes: [u8], start: Int, end: Int, room: Size) -> Outcome {
+  walker = Walker(lengths)
+  var output = List.filled(room, blank), at = start, size = 0
+  while at < end {
+    symbol = walker.next(bytes, edit at, end) catch error { return refused(error) }
+    if size == room { return refused(:output_full) }
+    output[size] = symbol
+    size += 1
+  }
+
+  Outcome { size, output }
+}
+
+fn by_tables(decoder: Decoder, bytes: [u8], start: Int, end: Int, room: Size) -> Outcome {
+  var output = List.filled(room, blank)
+  size = decoder.decode(bytes, start, end, edit output) catch error { return refused(error) }
+  Outcome { size, output }
+}
+
+fn refused(error: DecodeError) -> Outcome { Outcome { size: none, error, output: [] } }
+
+// Tries every way to end the bits near their real end, and to run short of room.
+fn expect_agreement(lengths: Lengths, bytes: [u8], start: Int) {
+  decoder = Decoder(Code(lengths))
+  end = 8 * bytes.size
+  for early in max(start, end - 16)..=end {
+    expect by_tables(decoder, bytes, start, early, end)
+      == by_walking(lengths, bytes, start, early, end)
+  }
+
+  for room in 0..=end by 7 {
+    expect by_tables(decoder, bytes, start, end, room)
+      == by_walking(lengths, bytes, start, end, room)
+  }
+}
+
+// Tries every pattern of 15 bits, which is every entry of both tables.
+fn expect_every_entry(lengths: Lengths) {
+  decoder = Decoder(Code(lengths))
+  walker = Walker(lengths)
+  for pattern in 0..1 << 15 {
+    window = u64(pattern) << 49
+    var at = 0
+    walked: u8? = walker.next(window.be_bytes(), edit at, 15) catch :unknown_code { none }
+    expect decoder.symbol_at(window) == walked
+  }
+}
+
+// One code of each length up to `longest_short`, and then as many of the longest as complete it.
+fn staircase(longest_short: Int) -> Lengths {
+  steps = List.filled_by(longest_short, i => Length(i + 1))
+  lengths_of(steps + List.filled(1 << (max_length - longest_short), Length(max_length)))
+}
+
+test "decoding, worked by hand" {
+  // The codes are 10, 0, 110 and 111.
+  decoder = Decoder(Code(lengths_of([2, 1, 3, 3])))
+  bytes: [u8] = [0b1_10_0_111_1, 0b10_000000]
+  var output = [blank; 5]
+  expect decoder.decode(bytes, 1, 10, edit output) == 4
+  expect output == [0, 1, 3, 2, blank]
+  expect decoder.decode(bytes, 4, 4, edit output) == 0
+  expect decoder.decode(bytes, 1, 9, edit output) fails :cut_short
+  expect decoder.decode(bytes, 1, 10, edit output[..3]) fails :output_full
+}
+
+test "every entry agrees with the walk, for the extreme codes" {
+  expect_every_entry(
+    each(lengths_of([]), lengths_of([0, 1]), [8; 256], staircase(8), staircase(14))
+  )
+}
+
+test "every entry agrees with the walk, for any code" (seed: u32) {
+  set_time_limit(120s)
+  expect_every_entry(random_lengths(seed))
+}
+
+type Noise = List<u8> where it.size <= 64
+type BitOffset = Int where 0 <= it < 8
+
+test "any bits decode as the walk decodes them" (seed: u32, noise: Noise, start: BitOffset) {
+  expect_agreement(random_lengths(seed), noise + [0], start)
+}
+
+test "an encoded caption decodes, wherever it starts" (seed: u32, size: u8, start: BitOffset) {
+  code = Code(random_lengths(seed))
+  caption = random_caption(code.lengths, seed, size)
+  var writer = bits.Writer([], start + max_length * caption.size)
+  for _ in 0..start { writer.put(1, 1) }
+  code.encode(caption, edit writer)
+  end = writer.bit_position()
+  bytes = writer.finish()
+
+  expected = Outcome { size: caption.size, output: caption }
+  expect by_tables(Decoder(code), bytes, start, end, size) == expected
+  expect by_walking(code.lengths, bytes, start, end, size) == expected
+}
+
+test "with a lone symbol or none, a bit that isn't a code is refused wherever it is" {
+  lengths = each(lengths_of([]), lengths_of([0, 1]))
+  for at in 0..160 by 3 {
+    var bytes = [u8(0); 20]
+    bytes[at / 8] = u8(0x80) >> (at % 8)
+    expect by_tables(Decoder(Code(lengths)), bytes, 0, 160, 160) == refused(:unknown_code)
+    expect_agreement(lengths, bytes, 0)
+  }
+}
+
+test "a code can need more second entries than there are symbols" {
+  // Eight parts have 2 entries, and eight have 32, though one of those has only six symbols.
+  long: List<Length> = List.filled(17, Length(11)) + [12, 13, 14] + List.filled(226, Length(15))
+  expect_every_entry(lengths_of(long + [1, 2, 3, 4, 5, 6]))
+}

@@ -1,0 +1,60 @@
+// A compact list of rising positions, any of which can be found in constant time.
+//
+//   1 byte    the width of an offset in bits, from 1 to 56
+//   the rest  blocks of 32 positions, of which the last may be short, padded to a whole byte
+//
+// A block is its first position, in as many bits as the greatest position needs, and then the
+// offset of each of its positions from that one.
+
+import ./bits { Width }
+
+const block_size = 32
+
+// A position has to fit in one field.
+pub type Position = Int where 0 <= it < 1 << bits.max_width
+
+// Appends the index of some positions, which are in order.
+pub fn append(take bytes: List<u8>, positions: [Position], greatest: Position) -> List<u8> {
+  var widest: Position = 0
+  for block in positions.chunks(block_size) {
+    widest = max(widest, block[block.size - 1] - block[0])
+  }
+
+  widths = Widths { base: width_of(greatest), offset: width_of(widest) }
+
+  bytes.push(u8(widths.offset))
+  var writer = bits.Writer(bytes, widths.bit_count(positions.size))
+  for block in positions.chunks(block_size) {
+    writer.put(u64(block[0]), widths.base)
+    for position in block { writer.put(u64(position - block[0]), widths.offset) }
+  }
+
+  writer.finish()
+}
+
+pub type Index { blocks: [u8], widths: Widths, pub readonly size: Size }
+  where widths.bit_count(size) <= 8 * blocks.size
+
+// Returns none unless the bytes are just long enough for an index of that many positions.
+pub fn Index.open(bytes: [u8], size: Size, greatest: Position) -> Index? {
+  widths = Widths { base: width_of(greatest), offset: try Width.of(try bytes.first()) }
+  blocks = bytes[1..]
+  if widths.bit_count(size).ceil_div(8) != blocks.size { return none }
+  Index { blocks, widths, size }
+}
+
+// If the bytes are damaged, the positions may be out of order or beyond the greatest.
+pub fn Index.position(self, number: Size) -> Int {
+  require number < @size
+
+  block_at = (number / block_size) * (@widths.base + block_size * @widths.offset)
+  offset_at = block_at + @widths.base + (number % block_size) * @widths.offset
+  bits.field(@blocks, block_at, @widths.base) + bits.field(@blocks, offset_at, @widths.offset)
+}
+
+type Widths { base: Width, offset: Width }
+
+fn Widths.bit_count(self, size: Size) -> Int { size.ceil_div(block_size) * @base + size * @offset }
+
+// No field is empty, so that a few bytes can't claim to hold a vast number of positions.
+fn width_of(greatest: Position) -> Width { max(u64(greatest).bit_width(), 1) }

@@ -73,3 +73,106 @@ test "a buffer only has to hold the caption that's asked for, and the rest of it
   expect reader.read(2, edit buffer[..2]) == 2
   expect reader.read(0, edit buffer[..3]) fails :buffer_too_small
 }
+
+// Where small_pack has its parts.
+const coded_at = header_size
+const small_index_at = header_size + 2
+
+fn with_byte(take packed: List<u8>, at: Int, byte: u8) -> List<u8> {
+  packed[at] = byte
+  packed
+}
+
+fn with_number(take packed: List<u8>, at: Int, number: u64) -> List<u8> {
+  packed.store_be64(at, number)
+  packed
+}
+
+test "a pack that's cut short anywhere, or has more after it, is refused" {
+  packed = small_pack()
+  for size in 0..4 { expect open(packed[..size]) fails :not_a_pack }
+  for size in 4..=small_index_at { expect open(packed[..size]) fails :truncated }
+  for size in small_index_at + 1..packed.size { expect open(packed[..size]) fails :bad_index }
+  expect open(packed + [0]) fails :bad_index
+}
+
+test "an impossible header is refused" {
+  expect open(with_byte(small_pack(), 3, '2')) fails :not_a_pack
+  for at in [count_at, longest_at, bit_count_at] {
+    expect open(with_number(small_pack(), at, u64.max_value())) fails :bad_header
+  }
+
+  expect open(with_number(small_pack(), longest_at, 10)) fails :bad_header
+  expect open(with_number(small_pack(), count_at, (1 << 56) - 1)) fails :bad_index
+  expect open(with_number(small_pack(), bit_count_at, (1 << 56) - 1)) fails :truncated
+}
+
+test "impossible code lengths are refused" {
+  b_and_c = lengths_at + 0x62 / 2
+  expect open(with_byte(small_pack(), b_and_c, 0x12)) fails :oversubscribed_code
+  expect open(with_byte(small_pack(), b_and_c, 0x23)) fails :incomplete_code
+}
+
+test "an index that doesn't span the coded text is refused" {
+  expect open(with_byte(small_pack(), small_index_at + 1, 0x01)) fails :bad_index
+  expect open(with_byte(small_pack(), small_index_at + 3, 0x80)) fails :bad_index
+}
+
+test "a caption that runs past its bounds is refused" {
+  // The first caption now ends in the middle of its last code.
+  cut = with_byte(small_pack(), small_index_at + 2, 0x56)
+  expect read_copy(open(cut), 0) fails :overrun
+  expect read_copy(open(cut), 2) == "ca"
+
+  // It now ends in the padding after the coded text, and the second ends before it starts.
+  beyond = with_byte(small_pack(), small_index_at + 2, 0xa6)
+  expect read_copy(open(beyond), each(0, 1)) fails :out_of_bounds
+  expect read_copy(open(beyond), 2) == "ca"
+}
+
+test "a caption that's longer than the header says is refused, even if the buffer has room" {
+  packed = with_byte(small_pack(), coded_at, 0)
+  var buffer = List.filled(each(4, 100), u8(0))
+  expect open(packed).read(0, edit buffer) fails :too_long
+}
+
+test "bits that aren't a code are refused" {
+  expect read_copy(open(with_byte(pack(["aaaa"]), coded_at, 0b0010_0000)), 0) fails :unknown_code
+}
+
+test "a caption reads back whatever happens to the others' bits" (
+  captions: List<List<u8>>,
+  seed: u32,
+) {
+  packed = pack(captions.map(caption => caption[..]))
+  reader = open(packed)
+  var rng = random.new(seed)
+  for number, caption in captions {
+    own = (reader.boundaries.position(number), reader.boundaries.position(number + 1))
+    var damaged = copy packed
+    for bit in 0..8 * reader.coded.size {
+      if not (own.0 <= bit < own.1) and rng.chance(0.5) { flip(edit damaged[coded_at..], bit) }
+    }
+
+    expect read_copy(open(damaged), number) == caption
+  }
+}
+
+fn flip(edit bytes: [u8], bit: Int) { bytes[bit / 8] ^= u8(0x80) >> (bit % 8) }
+
+test "one flipped bit in the coded text spoils just the caption that it's in" {
+  captions: List<[u8]> = ["Bronze mirror, cast about 300 BC and found in a well.", "", "Jade disc"]
+  packed = pack(captions)
+  for bit in 0..open(packed).bit_count {
+    var damaged = copy packed
+    flip(edit damaged[coded_at..], bit)
+    reader = open(damaged)
+    var spoiled = 0
+    for number, caption in captions {
+      is_intact = (read_copy(reader, number) == caption) catch _ { false }
+      if not is_intact { spoiled += 1 }
+    }
+
+    expect spoiled == 1
+  }
+}

@@ -1,0 +1,70 @@
+// Packs 100,000 captions of about 300 bytes each, reads them all back in a shuffled order, and
+// prints how long that took. It fails if any caption differs, or if that took too long.
+
+import captions
+import random
+
+const caption_count = 100_000
+const time_limit = 3s
+
+const vocabulary = """
+  the the the the of of of and and in in a a was was by from with for its this is on to at
+  bronze marble silver oak linen glazed carved painted woven gilded vessel portrait altar mask
+  chair map coin figure workshop temple harbor merchant queen century river northern early
+  found made given restored buried traded shows probably unknown Roman Flemish Kyoto Benin
+  Zürich São Étienne 1482 1760 1903 (detail), BC. wood, stone. gold; Mrs. Quincy's "Jubilee"
+  """
+
+type Failure { problem: Text }
+
+Failure is Shown {
+  fn text(self) -> Text { @problem }
+}
+
+fn invented_prose(edit rng: random.Rng, words: [Str]) -> List<u8> {
+  var caption = List<u8>()
+  size = if rng.below(100) == 0 { 0 } else { rng.between(50, 550) }
+  while caption.size < size {
+    caption.extend(words[rng.below(words.size)])
+
+    // A stray byte now and then gives the code some long words.
+    caption.push(if rng.below(500) == 0 { u8(rng.below(256)) } else { ' ' })
+  }
+
+  caption
+}
+
+fn measure(name: Str, collection: [List<u8>]) {
+  var order = List.filled_by(collection.size, number => number), rng = random.new(2)
+  rng.shuffle(edit order)
+
+  start = Clock.monotonic()
+  packed = captions.pack(collection.map(caption => caption[..]))
+  packed_at = Clock.monotonic()
+
+  reader = captions.open(packed)
+  var buffer = List.filled(reader.longest, u8(0))
+  for number in order {
+    size = reader.read(number, edit buffer)
+    if buffer[..size] != collection[number] {
+      fail Failure { problem: "{name}: caption {number} didn't read back" }
+    }
+  }
+
+  end = Clock.monotonic()
+  total = collection.sum(caption => caption.size)
+  Console.print("{name}: {total.with_commas()} bytes became {packed.size.with_commas()}")
+  Console.print("  packed in {(packed_at - start).ms()} ms, read in {(end - packed_at).ms()} ms")
+  if end - start > time_limit {
+    fail Failure { problem: "{name}: took more than {time_limit}" }
+  }
+}
+
+fn main() {
+  var rng = random.new(1)
+  words = vocabulary.words().list()
+  measure("prose", List.filled_by(caption_count, _ => invented_prose(edit rng, words)))
+  measure("random bytes", List.filled_by(caption_count, _ => rng.bytes(300)))
+  measure("one symbol", List.filled(caption_count, List.filled(300, u8('a'))))
+  measure("one huge caption", [rng.bytes(300 * caption_count)])
+}

@@ -80,6 +80,15 @@ fn expect_every_entry(lengths: Lengths) {
   }
 }
 
+// Returns the bytes of a caption that starts at a given bit, and the bit at which it ends.
+fn encoded(code: Code, caption: [u8], start: Size) -> (List<u8>, Int) {
+  var writer = bits.Writer([], start + max_length * caption.size)
+  for _ in 0..start { writer.put(1, 1) }
+  code.encode(caption, edit writer)
+  end = writer.bit_position()
+  (writer.finish(), end)
+}
+
 // One code of each length up to `longest_short`, and then as many of the longest as complete it.
 fn staircase(longest_short: Int) -> Lengths {
   steps = List.filled_by(longest_short, i => Length(i + 1))
@@ -119,12 +128,7 @@ test "any bits decode as the walk decodes them" (seed: u32, noise: Noise, start:
 test "an encoded caption decodes, wherever it starts" (seed: u32, size: u8, start: BitOffset) {
   code = Code(random_lengths(seed))
   caption = random_caption(code.lengths, seed, size)
-  var writer = bits.Writer([], start + max_length * caption.size)
-  for _ in 0..start { writer.put(1, 1) }
-  code.encode(caption, edit writer)
-  end = writer.bit_position()
-  bytes = writer.finish()
-
+  (bytes, end) = encoded(code, caption, start)
   expected = Outcome { size: caption.size, output: caption }
   expect by_tables(Decoder(code), bytes, start, end, size) == expected
   expect by_walking(code.lengths, bytes, start, end, size) == expected
@@ -144,4 +148,24 @@ test "a code can need more second entries than there are symbols" {
   // Eight parts have 2 entries, and eight have 32, though one of those has only six symbols.
   long: List<Length> = List.filled(17, Length(11)) + [12, 13, 14] + List.filled(226, Length(15))
   expect_every_entry(lengths_of(long + [1, 2, 3, 4, 5, 6]))
+}
+
+test "a caption with long codes decodes as the walk does, however it's cut" (
+  seed: u32,
+  start: BitOffset,
+) {
+  code = Code(random_lengths(seed))
+  expect_agreement(
+    code.lengths,
+    encoded(code, random_caption(code.lengths, seed, 40), start).0,
+    start,
+  )
+}
+
+test "the fast loop's longest pass stays inside the bits and the output" {
+  // Symbol 9 has a code of 10 bits, and symbol 15 has one of 15.
+  code = Code(staircase(14))
+  start = each(0..8)
+  caption: List<u8> = [9, 9, 9, 9, each(u8(9), 15)] + List.filled(each(0, 1, 9, 20), u8(0))
+  expect_agreement(code.lengths, encoded(code, caption, start).0, start)
 }

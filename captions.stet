@@ -94,13 +94,22 @@ pub type Reader {
 // Checks the header and builds the tables. It takes the same time for any number of captions, so
 // damage to one caption is only found when that one is read.
 pub fn open(packed: [u8]) -> Reader fails OpenError {
+  claim never allocates
+  claim terminates
+  claim if succeeds { code.is_possible(stored_lengths(packed)) }
+
+  // A small pack can't ask its caller for a vast buffer, or for a vast number of reads.
+  claim if succeeds {
+    result.longest <= 8 * packed.size and result.count <= 8 * packed.size
+  }
+
   if not packed.starts_with(magic) { fail :not_a_pack }
   if packed.size < header_size { fail :truncated }
   count = Position.of(packed.load_be64(count_at)) else fail :bad_header
   longest = Size.of(packed.load_be64(longest_at)) else fail :bad_header
   bit_count = Position.of(packed.load_be64(bit_count_at)) else fail :bad_header
 
-  // Each byte takes at least a bit. Otherwise a small pack could ask its caller for a vast buffer.
+  // Each byte takes at least a bit.
   if longest > bit_count { fail :bad_header }
 
   shared_code = Code(stored_lengths(packed)) catch error {
@@ -134,6 +143,16 @@ fn stored_lengths(packed: [u8]) -> Lengths {
 // Decodes one caption into the start of the buffer, and returns its size. The rest of the buffer is
 // left alone, unless the call fails.
 pub fn Reader.read(self, number: Int, edit buffer: [u8]) -> Size fails ReadError {
+  claim never allocates
+  claim never panics
+  claim terminates
+  claim (fails :no_such_caption) == (number < 0 or number >= @count)
+  claim if buffer.size >= @longest { never (fails :buffer_too_small) }
+  claim if succeeds { result <= buffer.size and result <= @longest }
+  claim if succeeds {
+    0 <= @boundaries.position(number) <= @boundaries.position(number + 1) <= 8 * @coded.size
+  }
+
   if not (0 <= number < @count) { fail :no_such_caption }
   start = @boundaries.position(number)
   end = @boundaries.position(number + 1)

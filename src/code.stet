@@ -4,7 +4,7 @@
 // zeros added on the right if it's longer.
 
 import ./bits
-import ./lengths { Counts, Lengths, max_length, symbol_count }
+import ./lengths { Counts, Length, Lengths, max_length, symbol_count }
 
 // Either the lengths ask for more codes than there are, or they leave some unused.
 pub type ImpossibleLengths = oversubscribed | incomplete
@@ -13,6 +13,9 @@ pub type ImpossibleLengths = oversubscribed | incomplete
 pub type Code { pub readonly lengths: Lengths, pub readonly words: [u16; symbol_count] }
 
 pub fn Code.new(lengths: Lengths) -> Code fails ImpossibleLengths {
+  claim succeeds == is_possible(lengths)
+  claim if succeeds { result.lengths == lengths }
+
   check_lengths(lengths)
 
   var per_length = [0; max_length + 1]
@@ -31,6 +34,18 @@ pub fn Code.new(lengths: Lengths) -> Code fails ImpossibleLengths {
   }
 
   Code { lengths, words }
+}
+
+// A code of n bits takes 2^-n of all bit patterns. The codes have to take exactly all of them,
+// unless there are none, or just one of a single bit.
+pub spec fn is_possible(lengths: [Length]) -> Bool {
+  used = lengths.count(length => length > 0)
+  taken = lengths.sum(length => patterns_taken(length))
+  taken == 32_768 or used == 0 or (used == 1 and taken == 16_384)
+}
+
+spec fn patterns_taken(length: Length) -> Int {
+  if length == 0 { 0 } else { 1 << (15 - length) }
 }
 
 // Returns how many bits it takes to encode bytes that have these counts.
@@ -63,8 +78,13 @@ pub fn Code.encode(self, caption: [u8], edit writer: bits.Writer) {
 const all_patterns = 1 << max_length
 
 fn check_lengths(lengths: Lengths) fails ImpossibleLengths {
+  claim succeeds == is_possible(lengths)
+
   var symbols = 0, patterns = 0
-  for length in lengths {
+  for symbol, length in lengths {
+    invariant symbols == lengths[..symbol].count(each_length => each_length > 0)
+    invariant patterns == lengths[..symbol].sum(each_length => patterns_taken(each_length))
+
     if length == 0 { continue }
     symbols += 1
     patterns += all_patterns >> length

@@ -108,6 +108,9 @@ const lookups_per_load = 5
 pub fn Decoder.decode(self, bytes: [u8], start: Int, end: Int, edit output: [u8]) -> Size
     fails DecodeError {
   require 0 <= start <= end <= 8 * bytes.size
+  claim never panics
+  claim terminates
+  claim if succeeds { result <= output.size }
 
   var at = start, written = 0
 

@@ -1,3 +1,4 @@
+import bytes { memory_size }
 import ./lengths { Length }
 import ./samples { lengths_of, random_caption, random_lengths }
 
@@ -168,4 +169,10 @@ test "the fast loop's longest pass stays inside the bits and the output" {
   start = each(0..8)
   caption: List<u8> = [9, 9, 9, 9, each(u8(9), 15)] + List.filled(each(0, 1, 9, 20), u8(0))
   expect_agreement(code.lengths, encoded(code, caption, start).0, start)
+}
+
+test "the tables fit in a few kilobytes" {
+  // memory_size rounds up, as an allocator would. It counts any 4,640 bytes as 5 KiB.
+  size = try memory_size(Decoder(Code(staircase(8))))
+  expect size <= 5 * 1024
 }

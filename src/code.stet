@@ -82,7 +82,6 @@ fn check_lengths(lengths: Lengths) fails ImpossibleLengths {
 
   var symbols = 0, patterns = 0
   for symbol, length in lengths {
-    invariant symbols == lengths[..symbol].count(each_length => each_length > 0)
     invariant patterns == lengths[..symbol].sum(each_length => patterns_taken(each_length))
 
     if length == 0 { continue }

@@ -55,8 +55,10 @@ pub fn Code.bit_count(self, counts: Counts) -> Size {
   total
 }
 
-// Writes the code of each byte. They all have to have one.
+// Writes the code of each byte.
 pub fn Code.encode(self, caption: [u8], edit writer: bits.Writer) {
+  require caption.all(symbol => @lengths[symbol] > 0)
+
   // Three of the longest codes fit in one field.
   for group in 0..caption.size / 3 {
     var joined = u64(0), width = 0

@@ -1,5 +1,7 @@
 // Reads and writes fields of bits. A byte's highest bit comes first, and so does a field's.
 
+import hint
+
 // The widest field. With up to 7 earlier bits of its first byte, it fits in one 64-bit word.
 pub const max_width = 56
 
@@ -19,18 +21,18 @@ pub fn field(bytes: [u8], at: Int, width: Width) -> Size {
   Int(peek(bytes, at) >> (64 - width))
 }
 
-// Appends fields to some bytes. It's told how many bits to expect, so it never has to grow.
+// Appends fields to some bytes. It only has to grow if it's given more bits than it expected.
 pub type Writer {
   bytes: List<u8>,
   position: Int,    // In bits, from the start of the bytes.
   recent: u64 = 0,  // The last bits that were written, at the bottom of the word.
 } where position >= 0
 
-pub fn Writer.new(take bytes: List<u8>, bit_count: Size) -> Writer {
+pub fn Writer.new(take bytes: List<u8>, expected_bits: Size) -> Writer {
   position = 8 * bytes.size
 
   // Each field is stored as a whole word, so the last needs some bytes to spare.
-  bytes.grow_by(bit_count / 8 + 8, 0)
+  bytes.grow_by(expected_bits / 8 + 8, 0)
   Writer { bytes, position }
 }
 
@@ -39,8 +41,14 @@ pub fn Writer.bit_position(self) -> Int { @position }
 pub inline fn Writer.put(edit self, value: u64, width: Width) {
   require value >> width == 0
 
+  at = @position >> 3
+  if at > @bytes.size - 8 {
+    hint.cold_path()
+    @bytes.grow_to(at + 8, 0)
+  }
+
   @recent = (@recent <<% width) | value
-  @bytes.store_be64(@position >> 3, @recent <<% (64 - (@position & 7) - width))
+  @bytes.store_be64(at, @recent <<% (64 - (@position & 7) - width))
   @position += width
 }
 

@@ -27,6 +27,12 @@ test "fields are laid out highest bit first, and read back" (drawn: List<(u64, W
   }
 }
 
+test "a writer takes more bits than it expected" {
+  var writer = Writer([], 0)
+  for byte in 0..20 { writer.put(u64(byte), 8) }
+  expect writer.finish() == List.filled_by(20, byte => u8(byte))
+}
+
 test "peeking past the end gives zeros" {
   expect peek([0xff], 6) == u64(0b11) << 62
   expect peek([0xff], 8) == 0

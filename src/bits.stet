@@ -1,7 +1,5 @@
 // Reads and writes fields of bits. A byte's highest bit comes first, and so does a field's.
 
-import hint
-
 // The widest field. With up to 7 earlier bits of its first byte, it fits in one 64-bit word.
 pub const max_width = 56
 
@@ -42,10 +40,7 @@ pub inline fn Writer.put(edit self, value: u64, width: Width) {
   require value >> width == 0
 
   at = @position >> 3
-  if at > @bytes.size - 8 {
-    hint.cold_path()
-    @bytes.grow_to(at + 8, 0)
-  }
+  if at > @bytes.size - 8 { @bytes.grow_to(at + 8, 0) }
 
   @recent = (@recent <<% width) | value
   @bytes.store_be64(at, @recent <<% (64 - (@position & 7) - width))

@@ -6,9 +6,36 @@ fn read_copy(reader: Reader, number: Int) -> List<u8> fails ReadError {
   buffer
 }
 
+// The plain packer, which counts and writes one byte at a time.
+fn plain_pack(captions: [[u8]]) -> List<u8> {
+  var counts = [0; symbol_count]
+  for caption in captions {
+    for byte in caption { counts[byte] += 1 }
+  }
+
+  shared_code = Code(best_lengths(counts))
+  var writer = bits.Writer([], 0), boundaries: List<Position> = [0]
+  for caption in captions {
+    for byte in caption {
+      writer.put(shared_code.words[byte], shared_code.lengths[byte])
+    }
+
+    boundaries.push(writer.bit_position())
+  }
+
+  bit_count = writer.bit_position()
+  longest = captions.map(caption => caption.size).max() else 0
+  var packed = copy "PCC1".bytes
+  for number in [captions.size, longest, bit_count] { packed.put_be64(u64(number)) }
+  for pair in shared_code.lengths.chunks(2) { packed.push(16 * pair[0] + pair[1]) }
+  index.append(packed + writer.finish(), boundaries, bit_count)
+}
+
 // Reads every caption in a shuffled order, into one buffer.
 fn expect_round_trip(captions: [List<u8>]) {
   packed = pack(captions.map(caption => caption[..]))
+  expect packed == plain_pack(captions.map(caption => caption[..]))
+
   reader = open(packed)
   expect reader.count == captions.size
   expect reader.longest == (captions.map(caption => caption.size).max() else 0)

@@ -1,8 +1,11 @@
 // Packs 100,000 captions of about 300 bytes each, reads them all back in a shuffled order, and
-// prints how long that took. It fails if any caption differs, or if that took too long.
+// prints how long that took. It fails if any caption differs, if that took too long, or if a pack
+// isn't the one that the first version of this package wrote.
 
 import captions
+import codec
 import random
+import sha256
 
 const caption_count = 100_000
 const time_limit = 3s
@@ -34,7 +37,8 @@ fn invented_prose(edit rng: random.Rng, words: [Str]) -> List<u8> {
   caption
 }
 
-fn measure(name: Str, collection: [List<u8>]) {
+// The fingerprint is the start of the pack's SHA-256.
+fn measure(name: Str, fingerprint: Str, collection: [List<u8>]) {
   var order = List.filled_by(collection.size, number => number), rng = random.new(2)
   rng.shuffle(edit order)
 
@@ -58,13 +62,22 @@ fn measure(name: Str, collection: [List<u8>]) {
   if end - start > time_limit {
     fail Failure { problem: "{name}: took more than {time_limit}" }
   }
+
+  digest = codec.hex(sha256.sha256(packed))
+  if not digest.starts_with(fingerprint) {
+    fail Failure { problem: "{name}: the pack has changed, to {digest}" }
+  }
 }
 
 fn main() {
   var rng = random.new(1)
   words = vocabulary.words().list()
-  measure("prose", List.filled_by(caption_count, _ => invented_prose(edit rng, words)))
-  measure("random bytes", List.filled_by(caption_count, _ => rng.bytes(300)))
-  measure("one symbol", List.filled(caption_count, List.filled(300, u8('a'))))
-  measure("one huge caption", [rng.bytes(300 * caption_count)])
+  measure(
+    "prose",
+    "70a881eb675bd0ee",
+    List.filled_by(caption_count, _ => invented_prose(edit rng, words)),
+  )
+  measure("random bytes", "31f393dd303ab55b", List.filled_by(caption_count, _ => rng.bytes(300)))
+  measure("one symbol", "4b3ffac399c09150", List.filled(caption_count, List.filled(300, u8('a'))))
+  measure("one huge caption", "709c627fb87e6bb1", [rng.bytes(300 * caption_count)])
 }

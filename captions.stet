@@ -15,9 +15,10 @@ pub module
 
 import ./src/bits
 import ./src/code { Code }
+import ./src/counting { count_bytes }
 import ./src/decoder { Decoder }
 import ./src/index { Index, Position }
-import ./src/lengths { Lengths, best_lengths, count_bytes, symbol_count }
+import ./src/lengths { Lengths, best_lengths, symbol_count }
 
 const magic = "PCC1"
 const count_at = 4

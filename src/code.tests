@@ -1,4 +1,4 @@
-import ./lengths { count_bytes }
+import ./counting { count_bytes }
 import ./samples { bytes_of, lengths_of, random_caption, random_lengths }
 
 // The codes in use, as 0s and 1s, in order of symbol.

@@ -11,25 +11,6 @@ pub type Lengths = [Length; symbol_count]
 // How often each byte occurs.
 pub type Counts = [Int; symbol_count]
 
-pub fn count_bytes(captions: [[u8]]) -> Counts {
-  // With one table, each byte in a run of the same byte would wait for the count before it.
-  var tables = [[0; symbol_count]; 4]
-  for caption in captions {
-    for group in 0..caption.size / 4 {
-      for lane in 0..4 { tables[lane][caption[4 * group + lane]] += 1 }
-    }
-
-    for byte in caption.last_items(caption.size % 4) { tables[0][byte] += 1 }
-  }
-
-  var counts = [0; symbol_count]
-  for table in tables {
-    for symbol, count in table { counts[symbol] += count }
-  }
-
-  counts
-}
-
 // Returns the lengths of a prefix code that takes the fewest bits for these counts, among those
 // with no code longer than the limit.
 //

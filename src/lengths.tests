@@ -54,12 +54,6 @@ fn expect_best(counts: Counts, limit: Length) {
   expect total_bits(counts, lengths) == fewest_bits(counts, limit)
 }
 
-test "every byte is counted" (captions: List<List<u8>>) {
-  var expected = [0; symbol_count]
-  for byte in captions.flatten() { expected[byte] += 1 }
-  expect count_bytes(captions.map(caption => caption[..])) == expected
-}
-
 test "lengths, worked by hand" {
   counts = counts_of([1, 1, 2, 0, 4, 9])
   expect best_lengths(counts)[..6] == [4, 4, 3, 0, 2, 1]

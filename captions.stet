@@ -13,12 +13,12 @@
 
 pub module
 
-import ./src/bits
 import ./src/code { Code }
 import ./src/counting { count_bytes }
 import ./src/decoder { Decoder }
+import ./src/encoder { Encoder }
 import ./src/index { Index, Position }
-import ./src/lengths { Lengths, best_lengths, symbol_count }
+import ./src/lengths { Lengths, best_lengths, max_length, symbol_count }
 
 const magic = "PCC1"
 const count_at = 4
@@ -57,25 +57,31 @@ ReadError is Shown {
 // A caption can be any bytes. Its number is its position in the list.
 pub fn pack(captions: [[u8]]) -> List<u8> {
   counts = count_bytes(captions)
-  shared_code = Code(best_lengths(counts)) catch _ {
-    panic("the best lengths make a complete code")
-  }
+  lengths = best_lengths(counts)
+  shared_code = Code(lengths) catch _ { panic("the best lengths make a complete code") }
 
   bit_count = shared_code.bit_count(counts)
   longest = captions.map(caption => caption.size).max() else 0
 
-  var header = copy magic.bytes
-  for number in [captions.size, longest, bit_count] { header.put_be64(u64(number)) }
-  for pair in shared_code.lengths.chunks(2) { header.push((pair[0] << 4) | pair[1]) }
+  // With room for the index, so that appending it doesn't move the rest.
+  index_at = header_size + bit_count.ceil_div(8)
+  widest = min(bit_count, longest * max_length * index.block_size)
+  var packed = List.filled(index_at + index.room(captions.size + 1, widest, bit_count), u8(0))
+  packed.truncate(index_at)
 
-  var writer = bits.Writer(header, bit_count)
-  var boundaries: List<Position> = [0]
-  for caption in captions {
-    shared_code.encode(caption, edit writer)
-    boundaries.push(writer.bit_position() - 8 * header_size)
+  packed[..count_at].copy_from(magic)
+  packed.store_be64(count_at, u64(captions.size))
+  packed.store_be64(longest_at, u64(longest))
+  packed.store_be64(bit_count_at, u64(bit_count))
+  for pair in 0..symbol_count / 2 {
+    packed[lengths_at + pair] = (lengths[2 * pair] << 4) | lengths[2 * pair + 1]
   }
 
-  index.append(writer.finish(), boundaries, bit_count)
+  encoder = Encoder(shared_code, counts.sum())
+  encoded = encoder.encode(captions, 0, edit packed[header_size..header_size + bit_count / 8])
+  if bit_count % 8 > 0 { packed[index_at - 1] = encoded.leftover }
+
+  index.append(packed, encoded.boundaries, bit_count)
 }
 
 // Borrows the packed bytes, and holds the decoder's tables.

@@ -1,4 +1,5 @@
 import random
+import ./src/bits
 
 fn read_copy(reader: Reader, number: Int) -> List<u8> fails ReadError {
   var buffer = List.filled(reader.longest, u8(0))

@@ -3,7 +3,6 @@
 // Codes are given out in order of length and then of symbol. Each is the one before it plus 1, with
 // zeros added on the right if it's longer.
 
-import ./bits
 import ./lengths { Counts, Length, Lengths, max_length, symbol_count }
 
 // Either the lengths ask for more codes than there are, or they leave some unused.
@@ -53,27 +52,6 @@ pub fn Code.bit_count(self, counts: Counts) -> Size {
   var total = 0
   for symbol, count in counts { total += count * Int(@lengths[symbol]) }
   total
-}
-
-// Writes the code of each byte.
-pub fn Code.encode(self, caption: [u8], edit writer: bits.Writer) {
-  require caption.all(symbol => @lengths[symbol] > 0)
-
-  // Three of the longest codes fit in one field.
-  for group in 0..caption.size / 3 {
-    var joined = u64(0), width = 0
-    for i in 0..3 {
-      symbol = caption[3 * group + i]
-      joined = (joined << @lengths[symbol]) | u64(@words[symbol])
-      width += @lengths[symbol]
-    }
-
-    writer.put(joined, width)
-  }
-
-  for symbol in caption.last_items(caption.size % 3) {
-    writer.put(@words[symbol], @lengths[symbol])
-  }
 }
 
 // How many patterns of the longest length there are. A code of n bits begins 1 in 2^n of them.

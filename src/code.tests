@@ -1,5 +1,5 @@
 import ./counting { count_bytes }
-import ./samples { bytes_of, lengths_of, random_caption, random_lengths }
+import ./samples { lengths_of, random_caption, random_lengths }
 
 // The codes in use, as 0s and 1s, in order of symbol.
 fn Code.spelled(self) -> List<Text> {
@@ -53,14 +53,8 @@ test "codes rise by length and then by symbol, and none begins another" (seed: u
   }
 }
 
-test "a caption's bits are its bytes' codes, end to end" (seed: u32, size: u8) {
+test "the bit count is that of the bytes' codes, end to end" (seed: u32, size: u8) {
   code = Code(random_lengths(seed))
   caption = random_caption(code.lengths, seed, size)
-  spelled = caption.map(byte => Int(code.words[byte]).to_radix(2, code.lengths[byte])).join("")
-  expect code.bit_count(count_bytes([caption])) == spelled.size
-
-  var writer = bits.Writer([], spelled.size)
-  code.encode(caption, edit writer)
-  expect writer.bit_position() == spelled.size
-  expect writer.finish() == bytes_of(spelled)
+  expect code.bit_count(count_bytes([caption])) == caption.sum(byte => Int(code.lengths[byte]))
 }

@@ -85,7 +85,7 @@ fn expect_every_entry(lengths: Lengths) {
 fn encoded(code: Code, caption: [u8], start: Size) -> (List<u8>, Int) {
   var writer = bits.Writer([], start + max_length * caption.size)
   for _ in 0..start { writer.put(1, 1) }
-  code.encode(caption, edit writer)
+  for byte in caption { writer.put(code.words[byte], code.lengths[byte]) }
   end = writer.bit_position()
   (writer.finish(), end)
 }

@@ -8,7 +8,7 @@
 
 import ./bits { Width }
 
-const block_size = 32
+pub const block_size = 32
 
 // A position has to fit in one field.
 pub type Position = Int where 0 <= it < 1 << bits.max_width
@@ -30,6 +30,12 @@ pub fn append(take bytes: List<u8>, positions: [Position], greatest: Position) -
   }
 
   writer.finish()
+}
+
+// Returns enough bytes of room for appending an index, if no block spans more than `widest`.
+pub fn room(size: Size, widest: Position, greatest: Position) -> Size {
+  widths = Widths { base: width_of(greatest), offset: width_of(widest) }
+  1 + bits.room(widths.bit_count(size))
 }
 
 pub type Index { blocks: [u8], widths: Widths, pub readonly size: Size }

@@ -1,6 +1,8 @@
 fn expect_round_trip(positions: [Position]) {
   greatest = positions.last() else 0
   bytes = append([], positions, greatest)
+  expect bytes.size <= room(positions.size, greatest, greatest)
+
   index = Index.open(bytes, positions.size, greatest) else panic("the index was refused")
   for number, position in positions { expect index.position(number) == position }
 }

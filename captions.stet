@@ -13,6 +13,7 @@
 
 pub module
 
+import parallel
 import ./src/code { Code }
 import ./src/counting { count_bytes }
 import ./src/decoder { Decoder }
@@ -54,19 +55,40 @@ ReadError is Shown {
   fn text(self) -> Text { @message }
 }
 
-// A caption can be any bytes. Its number is its position in the list.
-pub fn pack(captions: [[u8]]) -> List<u8> {
-  counts = count_bytes(captions)
-  lengths = best_lengths(counts)
-  shared_code = Code(lengths) catch _ { panic("the best lengths make a complete code") }
+// About how many bytes of captions a core takes at a time.
+const part_size = 1 << 20
 
-  bit_count = shared_code.bit_count(counts)
-  longest = captions.map(caption => caption.size).max() else 0
+// A caption can be any bytes. Its number is its position in the list. A large collection is packed
+// on all cores, to the same bytes as on one.
+pub fn pack(captions: [[u8]]) -> List<u8> { pack_in_parts(captions, part_size) }
 
-  // With room for the index, so that appending it doesn't move the rest.
+fn pack_in_parts(captions: [[u8]], bytes_per_part: Size) -> List<u8> {
+  var total = 0, longest = 0
+  for caption in captions {
+    total += caption.size
+    longest = max(longest, caption.size)
+  }
+
+  parts = divide(captions, max(total.ceil_div(bytes_per_part), 1))
+  part_counts = parallel.map(parts, part => count_bytes(part))
+  var counts = [0; symbol_count]
+  for part in part_counts {
+    for symbol, count in part { counts[symbol] += count }
+  }
+
+  shared_code = Code(best_lengths(counts)) catch _ {
+    panic("the best lengths make a complete code")
+  }
+
+  // A part's counts say how many bits it takes, so each part can be written straight to its place.
+  var starts: List<Position> = [0]
+  for k, part in part_counts { starts.push(starts[k] + shared_code.bit_count(part)) }
+  bit_count = starts[parts.size]
+
+  // There's room for the index too, so that appending it doesn't move the rest.
   index_at = header_size + bit_count.ceil_div(8)
-  widest = min(bit_count, longest * max_length * index.block_size)
-  var packed = List.filled(index_at + index.room(captions.size + 1, widest, bit_count), u8(0))
+  widest_block = min(bit_count, index.block_size * longest * max_length)
+  var packed = List.filled(index_at + index.room(captions.size + 1, widest_block, bit_count), u8(0))
   packed.truncate(index_at)
 
   packed[..count_at].copy_from(magic)
@@ -74,14 +96,44 @@ pub fn pack(captions: [[u8]]) -> List<u8> {
   packed.store_be64(longest_at, u64(longest))
   packed.store_be64(bit_count_at, u64(bit_count))
   for pair in 0..symbol_count / 2 {
-    packed[lengths_at + pair] = (lengths[2 * pair] << 4) | lengths[2 * pair + 1]
+    packed[lengths_at + pair] =
+      (shared_code.lengths[2 * pair] << 4) | shared_code.lengths[2 * pair + 1]
   }
 
-  encoder = Encoder(shared_code, counts.sum())
-  encoded = encoder.encode(captions, 0, edit packed[header_size..header_size + bit_count / 8])
-  if bit_count % 8 > 0 { packed[index_at - 1] = encoded.leftover }
+  pieces = encode_parts(Encoder(shared_code, total), parts, starts, edit packed[header_size..])
+  index.append(packed, pieces)
+}
 
-  index.append(packed, encoded.boundaries, bit_count)
+// Divides the captions into at most that many parts, whose indexes can be joined.
+fn divide(captions: [[u8]], part_count: Size) -> List<[[u8]]> {
+  if captions.is_empty() { return [captions] }
+  captions.chunks(captions.size.ceil_div(part_count).round_up(index.piece_step)).list()
+}
+
+// Writes each part from its start up to the next, and returns each one's piece of the index.
+fn encode_parts(
+  encoder: Encoder,
+  parts: [[[u8]]],
+  starts: [Position],
+  edit coded: [u8],
+) -> List<index.Piece> {
+  bit_count = starts[parts.size]
+  results = parallel.map_parts(edit coded, starts.map(start => start / 8), (k, edit output) => {
+    encoded = encoder.encode(parts[k], starts[k], edit output)
+
+    // A part ends where the next starts, so only the last one's end goes in the index.
+    listed = if k == parts.size - 1 { parts[k].size + 1 } else { parts[k].size }
+    (index.Piece(encoded.boundaries[..listed], bit_count), encoded.leftover)
+  })
+
+  // The byte in which a part ends belongs to a later part, or is the padded last one.
+  var pieces = List<index.Piece>()
+  for k, (piece, leftover) in take results {
+    if starts[k + 1] % 8 > 0 { coded[starts[k + 1] / 8] |= leftover }
+    pieces.push(piece)
+  }
+
+  pieces
 }
 
 // Borrows the packed bytes, and holds the decoder's tables.

@@ -29,7 +29,7 @@ fn plain_pack(captions: [[u8]]) -> List<u8> {
   var packed = copy "PCC1".bytes
   for number in [captions.size, longest, bit_count] { packed.put_be64(u64(number)) }
   for pair in shared_code.lengths.chunks(2) { packed.push(16 * pair[0] + pair[1]) }
-  index.append(packed + writer.finish(), boundaries, bit_count)
+  index.append(packed + writer.finish(), [index.Piece(boundaries, bit_count)])
 }
 
 // Reads every caption in a shuffled order, into one buffer.
@@ -81,6 +81,25 @@ test "every byte, with counts so skewed that the length limit binds" {
   rng.shuffle(edit text)
   expect stored_lengths(pack([text])).max() == 15
   expect_round_trip(text.chunks(301).map(caption => copy caption))
+}
+
+test "parts of any size join to the plain packer's bytes" (seed: u32, extra: u8) {
+  // A run of captions may take no bits, or too few to fill a byte, or far more than the other runs.
+  var rng = random.new(seed), captions = List<List<u8>>()
+  for run in [256, 256, 256, Int(extra)] {
+    chance = [0.0, 0.004, 0.1, 1.0][rng.below(4)]
+    longest = [1, 2, 20][rng.below(3)]
+    for _ in 0..run {
+      size = if rng.chance(chance) { rng.between(1, longest) } else { 0 }
+      captions.push(List.filled_by(size, _ => u8(rng.below(1 + rng.below(9)))))
+    }
+  }
+
+  texts = captions.map(caption => caption[..])
+  expected = plain_pack(texts)
+  for bytes_per_part in [1, 1000, part_size] {
+    expect pack_in_parts(texts, bytes_per_part) == expected
+  }
 }
 
 test "a number that has no caption is refused" {

@@ -28,12 +28,11 @@ pub type Writer {
 
 pub fn Writer.new(take bytes: List<u8>, expected_bits: Size) -> Writer {
   position = 8 * bytes.size
-  bytes.grow_by(room(expected_bits), 0)
+
+  // Each field is stored as a whole word, so the last needs some bytes to spare.
+  bytes.grow_by(expected_bits / 8 + 8, 0)
   Writer { bytes, position }
 }
-
-// How many bytes a writer adds. Each field is stored as a whole word, so the last needs some spare.
-pub fn room(expected_bits: Size) -> Size { expected_bits / 8 + 8 }
 
 pub fn Writer.bit_position(self) -> Int { @position }
 

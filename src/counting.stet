@@ -23,8 +23,7 @@ pub fn count_bytes(captions: [[u8]]) -> Counts {
 simd fn count_in_pairs(captions: [[u8]]) -> Counts {
   // The tallies are narrow so that they stay in the cache, and a pair is noted each time its tally
   // wraps. Adding to the counts there would be slower, since the compiler drops the branch.
-  var counts = [0; symbol_count], table = List.filled(1 << 16, u16(0)), wrapped = List<u16>()
-  edit tallies = table[..1 << 16]
+  var counts = [0; symbol_count], tallies = [u16(0); 1 << 16], wrapped = List<u16>()
   for number, caption in captions {
     prefetch_after(captions, number)
     for group in 0..caption.size / 8 {

@@ -13,17 +13,26 @@ pub const block_size = 32
 // A position has to fit in one field.
 pub type Position = Int where 0 <= it < 1 << bits.max_width
 
-// Appends the index of some positions, which are in order.
-pub fn append(take bytes: List<u8>, positions: [Position], greatest: Position) -> List<u8> {
+// Eight blocks take a whole number of bytes, so an index can be made in pieces that each have a
+// multiple of this many positions, apart from the last.
+pub const piece_step = 8 * block_size
+
+// Part of an index, whose offsets are only as wide as it needs itself.
+pub type Piece { blocks: List<u8>, widths: Widths, size: Size }
+
+// The positions are in order, and the greatest is that of the whole index.
+pub fn Piece.new(positions: [Position], greatest: Position) -> Piece {
   var widest: Position = 0
   for block in positions.chunks(block_size) {
     widest = max(widest, block[block.size - 1] - block[0])
   }
 
   widths = Widths { base: width_of(greatest), offset: width_of(widest) }
+  Piece { blocks: blocks_of(positions, widths), widths, size: positions.size }
+}
 
-  bytes.push(u8(widths.offset))
-  var writer = bits.Writer(bytes, widths.bit_count(positions.size))
+fn blocks_of(positions: [Position], widths: Widths) -> List<u8> {
+  var writer = bits.Writer([], widths.bit_count(positions.size))
   for block in positions.chunks(block_size) {
     writer.put(u64(block[0]), widths.base)
     for position in block { writer.put(u64(position - block[0]), widths.offset) }
@@ -32,10 +41,29 @@ pub fn append(take bytes: List<u8>, positions: [Position], greatest: Position) -
   writer.finish()
 }
 
+// Appends the index that the pieces make up.
+pub fn append(take bytes: List<u8>, pieces: [Piece]) -> List<u8> {
+  require every k in 0..pieces.size - 1 { pieces[k].size % piece_step == 0 }
+
+  offset = pieces.map(piece => piece.widths.offset).max() else 1
+  bytes.push(u8(offset))
+  for piece in pieces {
+    if piece.widths.offset == offset {
+      bytes.extend(piece.blocks)
+    } else {
+      narrow = Index { blocks: piece.blocks, widths: piece.widths, size: piece.size }
+      positions = List.filled_by(piece.size, number => Position(narrow.position(number)))
+      bytes.append(blocks_of(positions, Widths { ..piece.widths, offset }))
+    }
+  }
+
+  bytes
+}
+
 // Returns enough bytes of room for appending an index, if no block spans more than `widest`.
 pub fn room(size: Size, widest: Position, greatest: Position) -> Size {
   widths = Widths { base: width_of(greatest), offset: width_of(widest) }
-  1 + bits.room(widths.bit_count(size))
+  1 + widths.bit_count(size).ceil_div(8)
 }
 
 pub type Index { blocks: [u8], widths: Widths, pub readonly size: Size }

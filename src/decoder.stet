@@ -1,6 +1,6 @@
 // Decodes a canonical code with two levels of tables.
 //
-// The first table is indexed by the next 10 bits, and gives the one or two codes that they begin
+// The first table is indexed by the next 11 bits, and gives the one or two codes that they begin
 // with. If they begin a longer code, it links to a part of the second table, which is indexed by as
 // many more bits as the longest such code needs.
 
@@ -8,7 +8,8 @@ import ./bits
 import ./code { Code }
 import ./lengths { Lengths, max_length, symbol_count }
 
-const first_width = 10
+const first_width = 11
+const first_size = 1 << first_width
 const max_second_width = max_length - first_width
 
 // A part of the second table has 2^n entries if its longest code has n more bits. Canonical codes
@@ -16,72 +17,92 @@ const max_second_width = max_length - first_width
 // but the last come to fewer entries than there are symbols.
 const second_size = symbol_count + (1 << max_second_width)
 
-// An entry decodes `count` symbols from `width` bits. Their bytes are in `payload`, first lowest.
+// An entry's step has how many symbols it decodes in its top two bits, and how many bits they take
+// in the other six. A processor's shift uses just those six, so it needs no mask.
+type Step = u8 where it == 0 or (1 <= it >> 6 <= 2 and it & 63 <= first_width)
+
+fn step_of(count: u8, width: u8) -> Step { (count << 6) | width }
+fn count_of(step: Step) -> Int { step >> 6 }
+fn width_of(step: Step) -> Int { step & 63 }
+
+// An entry's payload has the bytes of its symbols, first lowest.
 //
-// If it decodes none, the payload's low byte is where its part of the second table starts, and its
+// If its step is 0, the payload's low byte is where its part of the second table starts, and its
 // high byte is how many bits index that part, or 0 if no code begins this way. This isn't a variant
-// so that the fast loop can treat every entry alike, with no branch.
-type Entry { payload: u16 = 0, width: EntryWidth = 0, count: EntryCount = 0 }
-  where count > 0 or (width == 0 and payload >> 8 <= max_second_width)
+// so that the fast loops can treat every entry alike, with no branch.
+type FirstTable { steps: [Step; first_size], payloads: [u16; first_size] }
 
-type EntryWidth = u8 where it <= first_width
-type EntryCount = u8 where it <= 2
-
-fn Entry.low(self) -> u8 { u8.wrap(@payload) }
-fn Entry.high(self) -> u8 { u8(@payload >> 8) }
 fn payload_of(low: u8, high: u8) -> u16 { (u16(high) << 8) | u16(low) }
+fn low_of(payload: u16) -> u8 { u8.wrap(payload) }
+fn high_of(payload: u16) -> u8 { u8(payload >> 8) }
 
-type FirstTable = [Entry; 1 << first_width]
 type SecondTable = [u8; second_size]
 
-// The tables take 4,096 + 288 + 256 = 4,640 bytes, whatever the code.
+// The tables take 6,144 + 272 + 256 = 6,672 bytes, whatever the code.
 pub type Decoder { first: FirstTable, second: SecondTable, lengths: Lengths }
 
 pub type DecodeError = unknown_code | cut_short | output_full
 
 pub fn Decoder.new(code: Code) -> Decoder {
-  var first = [Entry {}; 1 << first_width]
-  add_short_codes(edit first, code)
-  add_pairs(edit first, code.lengths)
-  add_links(edit first, code)
+  var first = FirstTable { steps: [0; first_size], payloads: [0; first_size] }
+  first.add_short_codes(code)
+  first.add_pairs(code)
+  first.add_links(code)
   Decoder { second: second_table(first, code), first, lengths: code.lengths }
 }
 
-fn add_short_codes(edit first: FirstTable, code: Code) {
+fn FirstTable.add_short_codes(edit self, code: Code) {
   for symbol, length in code.lengths {
     if length == 0 or length > first_width { continue }
     spare = first_width - length
     at = Int(code.words[symbol]) << spare
-    first[at..at + (1 << spare)].fill(Entry { payload: u16(symbol), width: length, count: 1 })
+    @steps[at..at + (1 << spare)].fill(step_of(1, length))
+    @payloads[at..at + (1 << spare)].fill(u16(symbol))
   }
 }
 
 // Gives an entry a second symbol if the bits after its first code hold the whole of another.
-fn add_pairs(edit first: FirstTable, lengths: Lengths) {
-  for prefix in 0..first.size {
-    entry = first[prefix]
-    next = first[(prefix << entry.width) % first.size]
-    width = entry.width + lengths[next.low()]
-    if entry.count > 0 and next.count > 0 and width <= first_width {
-      first[prefix] = Entry { payload: payload_of(entry.low(), next.low()), width, count: 2 }
+simd fn FirstTable.add_pairs(edit self, code: Code) {
+  // Symbols of one length have the same second symbols, so only the first of them works those out.
+  var models: [Int?; first_width] = [none; first_width]
+  for symbol, length in code.lengths {
+    if length == 0 or length >= first_width { continue }
+    size = 1 << (first_width - length)
+    at = Int(code.words[symbol]) * size
+    if models[length] is some(model) {
+      @steps.copy_items(model, at, size)
+      @payloads.copy_items(model, at, size)
+      for edit payload in @payloads[at..at + size] { payload = (payload & 0xff00) | u16(symbol) }
+      continue
+    }
+
+    models[length] = at
+    for rest in 0..size {
+      next = low_of(@payloads[rest << length])
+      width = length + code.lengths[next]
+      if @steps[rest << length] != 0 and width <= first_width {
+        @steps[at + rest] = step_of(2, width)
+        @payloads[at + rest] = payload_of(u8(symbol), next)
+      }
     }
   }
 }
 
-fn add_links(edit first: FirstTable, code: Code) {
-  var part_widths = [u8(0); 1 << first_width]
+fn FirstTable.add_links(edit self, code: Code) {
+  // The long codes come after all the short ones.
+  var first_link = first_size
   for symbol, length in code.lengths {
     if length <= first_width { continue }
     extra = length - first_width
-    edit width = part_widths[code.words[symbol] >> extra]
-    width = max(width, extra)
+    prefix = Int(code.words[symbol] >> extra)
+    @payloads[prefix] = max(@payloads[prefix], payload_of(0, extra))
+    first_link = min(first_link, prefix)
   }
 
   var start = 0
-  for prefix, width in part_widths {
-    if width == 0 { continue }
-    first[prefix] = Entry { payload: payload_of(u8(start), width) }
-    start += 1 << width
+  for edit link in @payloads[first_link..] {
+    link = payload_of(u8(start), high_of(link))
+    start += 1 << high_of(link)
   }
 }
 
@@ -91,9 +112,9 @@ fn second_table(first: FirstTable, code: Code) -> SecondTable {
     if length <= first_width { continue }
     word = Int(code.words[symbol])
     extra = length - first_width
-    link = first[word >> extra]
-    spare = link.high() - extra
-    at = Int(link.low()) + ((word % (1 << extra)) << spare)
+    link = first.payloads[word >> extra]
+    spare = high_of(link) - extra
+    at = Int(low_of(link)) + ((word % (1 << extra)) << spare)
     second[at..at + (1 << spare)].fill(u8(symbol))
   }
 
@@ -110,25 +131,26 @@ pub fn Decoder.decode(self, bytes: [u8], start: Int, end: Int, edit output: [u8]
   require 0 <= start <= end <= 8 * bytes.size
   claim never panics
   claim terminates
-  claim if succeeds { result <= output.size }
+  tested claim if succeeds { result <= output.size }
 
   var at = start, written = 0
 
-  // A pass uses at most 55 bits. So more symbols follow it, and overwrite any byte that it stored
+  // A pass uses at most 59 bits. So more symbols follow it, and overwrite any byte that it stored
   // beyond its own.
   while end - at >= 64 and output.size - written >= 2 * lookups_per_load {
-    var window = bits.peek(bytes, at), entry = Entry {}
+    var window = bits.peek(bytes, at), step: Step = 0
     for _ in 0..lookups_per_load {
-      entry = @first[window >> (64 - first_width)]
-      output.store_le16(written, entry.payload)
-      written += entry.count
-      at += entry.width
-      window = window <<% entry.width
+      prefix = window >> (64 - first_width)
+      step = @first.steps[prefix]
+      output.store_le16(written, @first.payloads[prefix])
+      written += count_of(step)
+      at += width_of(step)
+      window = window <<% width_of(step)
     }
 
     // A link uses no bits, so the lookups after it all found the same link.
-    if entry.count == 0 {
-      symbol = @symbol_at(window) else fail :unknown_code
+    if step == 0 {
+      symbol = @symbol_at(bits.peek(bytes, at)) else fail :unknown_code
       output[written] = symbol
       written += 1
       at += @lengths[symbol]
@@ -149,8 +171,11 @@ pub fn Decoder.decode(self, bytes: [u8], start: Int, end: Int, edit output: [u8]
 
 // Returns the symbol whose code is at the top of the window.
 inline fn Decoder.symbol_at(self, window: u64) -> u8? {
-  entry = @first[window >> (64 - first_width)]
-  if entry.count > 0 { return entry.low() }
-  if entry.high() == 0 { return none }
-  @second[u64(entry.low()) + ((window <<% first_width) >> (64 - entry.high()))]
+  prefix = window >> (64 - first_width)
+  payload = @first.payloads[prefix]
+  if @first.steps[prefix] != 0 { return low_of(payload) }
+
+  part_width = Int(high_of(payload))
+  if not (1 <= part_width <= max_second_width) { return none }
+  @second[u64(low_of(payload)) + ((window <<% first_width) >> (64 - part_width))]
 }

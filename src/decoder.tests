@@ -146,9 +146,12 @@ test "with a lone symbol or none, a bit that isn't a code is refused wherever it
 }
 
 test "a code can need more second entries than there are symbols" {
-  // Eight parts have 2 entries, and eight have 32, though one of those has only six symbols.
-  long: List<Length> = List.filled(17, Length(11)) + [12, 13, 14] + List.filled(226, Length(15))
-  expect_every_entry(lengths_of(long + [1, 2, 3, 4, 5, 6]))
+  // The first needs 262 entries, which is the most that any code does.
+  long: List<Length> = List.filled(183, Length(12)) + [13, 14] + List.filled(66, Length(15))
+  expect_every_entry(lengths_of(long + [1, 2, 3, 4, 6]))
+
+  deep: List<Length> = List.filled(17, Length(11)) + [12, 13, 14] + List.filled(226, Length(15))
+  expect_every_entry(lengths_of(deep + [1, 2, 3, 4, 5, 6]))
 }
 
 test "a caption with long codes decodes as the walk does, however it's cut" (
@@ -164,15 +167,17 @@ test "a caption with long codes decodes as the walk does, however it's cut" (
 }
 
 test "the fast loop's longest pass stays inside the bits and the output" {
-  // Symbol 9 has a code of 10 bits, and symbol 15 has one of 15.
+  // Symbols 9 and 10 have codes of 10 and 11 bits, and symbol 15 has one of 15.
   code = Code(staircase(14))
   start = each(0..8)
-  caption: List<u8> = [9, 9, 9, 9, each(u8(9), 15)] + List.filled(each(0, 1, 9, 20), u8(0))
+  short = each(u8(9), 10)
+  caption: List<u8> =
+    [short, short, short, short, each(short, 15)] + List.filled(each(0, 1, 9, 20), u8(0))
   expect_agreement(code.lengths, encoded(code, caption, start).0, start)
 }
 
 test "the tables fit in a few kilobytes" {
-  // memory_size rounds up, as an allocator would. It counts any 4,640 bytes as 5 KiB.
+  // memory_size rounds up, as an allocator would. It counts any 6,672 bytes as 7 KiB.
   size = try memory_size(Decoder(Code(staircase(8))))
-  expect size <= 5 * 1024
+  expect size <= 7 * 1024
 }

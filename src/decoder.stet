@@ -3,6 +3,10 @@
 // The first table is indexed by the next 11 bits, and gives the one or two codes that they begin
 // with. If they begin a longer code, it links to a part of the second table, which is indexed by as
 // many more bits as the longest such code needs.
+//
+// Eleven ones always find an entry that uses no bits, which is how lanes.stet stops a lane.
+
+part lanes
 
 import ./bits
 import ./code { Code }
@@ -39,7 +43,20 @@ fn high_of(payload: u16) -> u8 { u8(payload >> 8) }
 type SecondTable = [u8; second_size]
 
 // The tables take 6,144 + 272 + 256 = 6,672 bytes, whatever the code.
-pub type Decoder { first: FirstTable, second: SecondTable, lengths: Lengths }
+pub type Decoder {
+  first: FirstTable,
+  second: SecondTable,
+  lengths: Lengths,
+
+  // The least window that begins with a link, or with no code.
+  first_link_window: u64,
+
+  // About how many bits the lookups for one load use.
+  round_bits: Int where 1 <= it <= lookups_per_load * first_width,
+
+  // Every length is a multiple of this. A guess that's out by anything else never falls into step.
+  grain: Int where 1 <= it <= max_length,
+}
 
 pub type DecodeError = unknown_code | cut_short | output_full
 
@@ -48,7 +65,36 @@ pub fn Decoder.new(code: Code) -> Decoder {
   first.add_short_codes(code)
   first.add_pairs(code)
   first.add_links(code)
-  Decoder { second: second_table(first, code), first, lengths: code.lengths }
+  var second = second_table(first, code)
+
+  // If the code of all ones is short, there are no others in the second table, and it goes there.
+  last = first_size - 1
+  if first.steps[last] != 0 {
+    second[..2].fill(low_of(first.payloads[last]))
+    first.steps[last] = 0
+    first.payloads[last] = payload_of(0, 1)
+  }
+
+  // The code suits its text, so each entry is looked up about as often as any other.
+  short_entries = first.steps.partition_point(step => step != 0)
+  widths = first.steps.sum(step => width_of(step))
+  Decoder {
+    first,
+    second,
+    lengths: code.lengths,
+    first_link_window: u64(short_entries) << (64 - first_width),
+    round_bits: if widths == 0 { 1 } else { lookups_per_load * widths / short_entries },
+    grain: common_divisor(code.lengths),
+  }
+}
+
+fn common_divisor(lengths: Lengths) -> Int {
+  var divisor = 0
+  for length in lengths {
+    if divisor != 1 and length > 0 { divisor = divisor.gcd(length) }
+  }
+
+  max(divisor, 1)
 }
 
 fn FirstTable.add_short_codes(edit self, code: Code) {
@@ -61,7 +107,8 @@ fn FirstTable.add_short_codes(edit self, code: Code) {
   }
 }
 
-// Gives an entry a second symbol if the bits after its first code hold the whole of another.
+// Gives an entry a second symbol if the bits after its first code hold the whole of another,
+// unless they're all ones.
 simd fn FirstTable.add_pairs(edit self, code: Code) {
   // Symbols of one length have the same second symbols, so only the first of them works those out.
   var models: [Int?; first_width] = [none; first_width]
@@ -77,7 +124,7 @@ simd fn FirstTable.add_pairs(edit self, code: Code) {
     }
 
     models[length] = at
-    for rest in 0..size {
+    for rest in 0..size - 1 {
       next = low_of(@payloads[rest << length])
       width = length + code.lengths[next]
       if @steps[rest << length] != 0 and width <= first_width {
@@ -133,11 +180,36 @@ pub fn Decoder.decode(self, bytes: [u8], start: Int, end: Int, edit output: [u8]
   claim terminates
   tested claim if succeeds { result <= output.size }
 
-  var at = start, written = 0
+  var done = Progress { at: start, written: 0 }
+  if end - start >= min_batch {
+    // A caption is seldom in the cache, so all of its first batch is asked for at once.
+    for line in 0..max_batch.ceil_div(8 * 64) + 1 { bytes.prefetch(min(64 * line, bytes.size - 1)) }
+    done = @decode_batches(bytes, start, end, edit output)
+    if done.at == end { return done.written }
+  }
+
+  @decode_plainly(bytes, done, end, end, edit output).written
+}
+
+// The bit that the next code starts at, and how many bytes of the output are filled.
+type Progress { at: Int, written: Size }
+
+// Decodes one lookup after another, until it has done every code that starts before the limit.
+fn Decoder.decode_plainly(
+  self,
+  bytes: [u8],
+  done: Progress,
+  limit: Int,
+  end: Int,
+  edit output: [u8],
+) -> Progress fails DecodeError {
+  require 0 <= done.at <= limit <= end <= 8 * bytes.size, done.written <= output.size
+
+  var at = done.at, written = done.written
 
   // A pass uses at most 59 bits. So more symbols follow it, and overwrite any byte that it stored
   // beyond its own.
-  while end - at >= 64 and output.size - written >= 2 * lookups_per_load {
+  while limit - at >= 64 and output.size - written >= 2 * lookups_per_load {
     var window = bits.peek(bytes, at), step: Step = 0
     for _ in 0..lookups_per_load {
       prefix = window >> (64 - first_width)
@@ -157,7 +229,7 @@ pub fn Decoder.decode(self, bytes: [u8], start: Int, end: Int, edit output: [u8]
     }
   }
 
-  while at < end {
+  while at < limit {
     symbol = @symbol_at(bits.peek(bytes, at)) else fail :unknown_code
     at += @lengths[symbol]
     if at > end { fail :cut_short }
@@ -166,7 +238,7 @@ pub fn Decoder.decode(self, bytes: [u8], start: Int, end: Int, edit output: [u8]
     written += 1
   }
 
-  written
+  Progress { at, written }
 }
 
 // Returns the symbol whose code is at the top of the window.

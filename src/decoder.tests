@@ -1,4 +1,5 @@
 import bytes { memory_size }
+import random
 import ./lengths { Length }
 import ./samples { lengths_of, random_caption, random_lengths }
 
@@ -174,6 +175,101 @@ test "the fast loop's longest pass stays inside the bits and the output" {
   caption: List<u8> =
     [short, short, short, short, each(short, 15)] + List.filled(each(0, 1, 9, 20), u8(0))
   expect_agreement(code.lengths, encoded(code, caption, start).0, start)
+}
+
+// Noise decodes to symbols as often as the code expects them. A run of ones looks like a lane's
+// barrier, and a run of any byte can keep a lane out of step, or fill it.
+fn noise_with_runs(edit rng: random.Rng, size: Size) -> List<u8> {
+  var bytes = rng.bytes(size)
+  for _ in 0..rng.below(4) {
+    at = rng.below(size)
+    run = min(size - at, 1 + rng.below(1 << rng.below(9)))
+    bytes[at..at + run].fill([0xff, 0xff, 0, u8(rng.below(256))][rng.below(4)])
+  }
+
+  bytes
+}
+
+// Ends the bits at several places near their real end. Where that's the end of a code, it also
+// tries just enough room, and too little.
+fn expect_lanes_agree(lengths: Lengths, bytes: [u8], start: Int, edit rng: random.Rng) {
+  decoder = Decoder(Code(lengths))
+  walker = Walker(lengths)
+  var at = start, size = 0
+  while at < 8 * bytes.size - max_length {
+    _ = walker.next(bytes, edit at, 8 * bytes.size) catch :unknown_code { break }
+    size += 1
+  }
+
+  plenty = 8 * bytes.size
+  for (end, room) in [
+    (at, plenty),
+    (at, size),
+    (at, max(size - 1, 0)),
+    (at, rng.below(size + 1)),
+    (max(at - 1, start), plenty),
+    (8 * bytes.size, plenty),
+  ] {
+    own = bytes[..end.ceil_div(8)]
+    expect by_tables(decoder, own, start, end, room) == by_walking(lengths, own, start, end, room)
+  }
+}
+
+test "lanes decode any bits as the walk does" (seed: u32, start: BitOffset) {
+  var rng = random.new(seed)
+  size = rng.between(30, [60, 400, 900][rng.below(3)])
+  expect_lanes_agree(random_lengths(seed), noise_with_runs(edit rng, size), start, edit rng)
+}
+
+test "lanes decode as the walk does, for the extreme codes" (seed: u32, start: BitOffset) {
+  codes = [
+    lengths_of([]),
+    lengths_of([0, 1]),
+    lengths_of([1, 1]),
+    lengths_of([1, 2, 2]),
+    lengths_of([2, 2, 2, 4, 4, 4, 4]),
+    lengths_of([Length(6); 64]),
+    lengths_of(List.filled(127, Length(7)) + [8, 8]),
+    [8; 256],
+    staircase(8),
+    staircase(14),
+  ]
+
+  var rng = random.new(seed)
+  size = rng.between(30, 500)
+  bytes = if rng.chance(0.2) { List.filled(size, u8(0)) } else { noise_with_runs(edit rng, size) }
+  expect_lanes_agree(codes[rng.below(codes.size)], bytes, start, edit rng)
+}
+
+test "lanes decode a caption that's full of long codes" (seed: u32, start: BitOffset) {
+  var rng = random.new(seed)
+  code = Code(random_lengths(seed))
+  caption = random_caption(code.lengths, seed, rng.between(30, 600))
+  expect_lanes_agree(code.lengths, encoded(code, caption, start).0 + [0], start, edit rng)
+}
+
+test "every size of caption, around the smallest and largest batches" {
+  // With this code a lookup takes about as many bits as it does in prose.
+  lengths = lengths_of([Length(3); 2] + [Length(4); 7] + [Length(5); 6] + [Length(7); 16])
+  decoder = Decoder(Code(lengths))
+  var rng = random.new(1)
+  bytes = rng.bytes(400)
+  edge = each(min_batch, max_batch, max_batch + min_batch)
+  for end in edge - 12..edge + 20 {
+    own = bytes[..end.ceil_div(8)]
+    expect by_tables(decoder, own, 3, end, end) == by_walking(lengths, own, 3, end, end)
+  }
+}
+
+test "no entry takes a bit from a barrier that follows a code" (seed: u32) {
+  code = Code(random_lengths(seed))
+  decoder = Decoder(code)
+  expect decoder.first.steps[first_size - 1] == 0
+  for symbol, length in code.lengths {
+    if length == 0 or length > first_width { continue }
+    prefix = ((Int(code.words[symbol]) + 1) << (first_width - length)) - 1
+    expect prefix == first_size - 1 or decoder.first.steps[prefix] == step_of(1, length)
+  }
 }
 
 test "the tables fit in a few kilobytes" {

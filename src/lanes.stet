@@ -1,0 +1,190 @@
+// Decodes four stretches of one caption side by side, since each lookup has to wait for the last.
+//
+// Nothing records where a code starts in the middle of a caption, so each lane but the first has to
+// guess. A Huffman code that's read from the wrong bit soon falls into step, so a lane starts a
+// little early, warms up, and takes the position that it reaches as its start. The lane before it
+// then runs up to that position. A lane's symbols are only used if the decoding so far has ended
+// exactly at its start, and any gap is decoded plainly. So a bad guess costs time and nothing else.
+//
+// Each lane reads its own copy of its bits, with a run of ones written at its limit. Those look up
+// an entry that uses no bits, so the lane waits there for the others, with no test for its limit.
+
+part of decoder
+
+const lane_count = 4
+
+// A round is one load and its lookups. After two, about 49 guesses in 50 are right in prose.
+const warm_up_rounds = 2
+
+// A batch is the bits that the lanes share at one time. Lanes don't pay on a smaller one than this.
+const min_batch = 256
+
+// A lane has room for a quarter of this many bits with its warm-up, and for this many rounds.
+const max_batch = 2900
+const max_expected_rounds = 20
+
+// Each lane has this many bytes in each of the buffers.
+const region = 256
+type Buffer = [u8; lane_count * region]
+
+// A lane's bits are copied in pieces of this many bytes.
+const piece_size = min_batch / 8
+const copied_size = 4 * piece_size
+
+// A round can decode a long code, and then two symbols for each lookup. It may store one more.
+const max_round_symbols = 1 + 2 * lookups_per_load
+const max_count = region - 1
+const max_at = 8 * copied_size + max_length + 63
+
+type Lane {
+  // The bit of the caption at which its copy begins.
+  origin: Int where 0 <= it < 1 << 60,
+
+  // The bit of its copy that it has reached, and how many symbols it has decoded.
+  at: Int where 0 <= it <= max_at,
+  count: Int where 0 <= it <= max_count = 0,
+}
+
+// Decodes batches until fewer bits are left than one needs.
+simd fn Decoder.decode_batches(
+  self,
+  bytes: [u8],
+  start: Int,
+  end: Int,
+  edit output: [u8],
+) -> Progress fails DecodeError {
+  require 0 <= start <= end <= 8 * bytes.size
+
+  var copies: Buffer = [0; lane_count * region], symbols: Buffer = [0; lane_count * region]
+  var done = Progress { at: start, written: 0 }
+  while end - done.at >= min_batch {
+    stop = min(end, done.at + min(max_batch, lane_count * max_expected_rounds * @round_bits))
+
+    // The lanes overlap by a warm-up, so that they all finish at about the same time.
+    spacing = ((stop - done.at - warm_up_rounds * @round_bits) / lane_count).round_down(@grain)
+    var lanes = [Lane { origin: 0, at: 0 }; lane_count]
+    for k in 0..lane_count {
+      lanes[k] = start_lane(k, bytes, done.at + k * spacing, edit copies)
+    }
+
+    for _ in 0..warm_up_rounds {
+      for k in 0..lane_count { @run_round(k, edit lanes[k], copies, edit symbols) }
+    }
+
+    var bounds = [done.at; lane_count + 1], goal = 0
+    for k in 1..lane_count {
+      bounds[k] = lanes[k].origin + lanes[k].at
+      lanes[k].count = 0
+    }
+
+    bounds[lane_count] = stop
+    for k in 0..lane_count {
+      limit = bounds[k + 1] - lanes[k].origin
+      write_barrier(k, limit, edit copies)
+      goal += limit
+    }
+
+    // A lane can also stop short, if it's full or its bits aren't a code.
+    var reached = 0
+    loop {
+      var total = 0
+      for k in 0..lane_count {
+        @run_round(k, edit lanes[k], copies, edit symbols)
+        total += lanes[k].at
+      }
+
+      if total >= goal or total <= reached { break }
+      reached = total
+    }
+
+    for k in 0..lane_count {
+      limit = min(bounds[k + 1], stop)
+      if done.at == bounds[k] {
+        found = symbols[k * region..k * region + lanes[k].count]
+        done = @accept(found, lanes[k].origin + lanes[k].at, done, limit, edit output)
+      }
+
+      if done.at < limit { done = @decode_plainly(bytes, done, limit, end, edit output) }
+    }
+  }
+
+  done
+}
+
+// Copies the bits from a position on to a lane's region, or as many as there are.
+inline fn start_lane(k: Int, bytes: [u8], position: Int, edit copies: Buffer) -> Lane {
+  require 0 <= k < lane_count, bytes.size >= piece_size, 0 <= position <= 8 * bytes.size
+
+  last_piece = bytes.size - piece_size
+  first = min(position >> 3, last_piece)
+  for piece in 0..copied_size / piece_size {
+    from = min(first + piece * piece_size, last_piece)
+    to = k * region + from - first
+    copies[to..to + piece_size].copy_from(bytes[from..from + piece_size])
+  }
+
+  Lane { origin: 8 * first, at: position - 8 * first }
+}
+
+// A lane can pass its limit by one code, and the ones have to fill the word that it then loads.
+inline fn write_barrier(k: Int, limit: Int, edit copies: Buffer) {
+  require 0 <= k < lane_count, 0 <= limit <= 8 * copied_size
+
+  at = k * region + (limit >> 3)
+  copies[at] |= u8(0xff) >> (limit & 7)
+  copies.store_le64(at + 1, u64.max_value())
+  copies.store_le64(at + 9, u64.max_value())
+}
+
+inline fn Decoder.run_round(self, k: Int, edit lane: Lane, copies: Buffer, edit symbols: Buffer) {
+  require 0 <= k < lane_count
+
+  var at = lane.at, count = lane.count
+  if at > 8 * copied_size or count > max_count - max_round_symbols { return }
+  var window = copies.load_be64(k * region + (at >> 3)) <<% (at & 7)
+
+  // A barrier's ones make this sum wrap, so one test finds the links that aren't barriers.
+  if window +% 256 >= @first_link_window and @symbol_at(window) is some(symbol) {
+    symbols[k * region + count] = symbol
+    count += 1
+    at += @lengths[symbol]
+    window = copies.load_be64(k * region + (at >> 3)) <<% (at & 7)
+  }
+
+  // The widths add up in the low six bits of the steps' total.
+  var steps = 0
+  for lookup in 0..lookups_per_load {
+    invariant 0 <= count <= max_count - 2 * (lookups_per_load - lookup)
+
+    prefix = window >> (64 - first_width)
+    step = @first.steps[prefix]
+    symbols.store_le16(k * region + count, @first.payloads[prefix])
+    window = window <<% width_of(step)
+    steps += step
+    count += count_of(step)
+  }
+
+  lane.at = at + (steps & 63)
+  lane.count = count
+}
+
+// Appends what a lane found from where the decoding has got to, if there's room. A code that ends
+// after the limit may have some of the barrier's bits, so it's left out.
+inline fn Decoder.accept(
+  self,
+  found: [u8],
+  reached: Int,
+  done: Progress,
+  limit: Int,
+  edit output: [u8],
+) -> Progress {
+  var at = reached, count = found.size
+  while at > limit and count > 0 {
+    count -= 1
+    at -= @lengths[found[count]]
+  }
+
+  if not (done.at <= at <= limit) or count > output.size - done.written { return done }
+  output[done.written..done.written + count].copy_from(found[..count])
+  Progress { at, written: done.written + count }
+}

@@ -48,6 +48,9 @@ pub type Decoder {
   second: SecondTable,
   lengths: Lengths,
 
+  // This is always 64 - first_width. A shift by a constant would take one more instruction.
+  prefix_shift: Int where 64 - first_width <= it < 64,
+
   // The least window that begins with a link, or with no code.
   first_link_window: u64,
 
@@ -82,6 +85,7 @@ pub fn Decoder.new(code: Code) -> Decoder {
     first,
     second,
     lengths: code.lengths,
+    prefix_shift: 64 - first_width,
     first_link_window: u64(short_entries) << (64 - first_width),
     round_bits: if widths == 0 { 1 } else { lookups_per_load * widths / short_entries },
     grain: common_divisor(code.lengths),
@@ -229,9 +233,13 @@ fn Decoder.decode_plainly(
     }
   }
 
+  // Near the end, a load has to be padded, so each one is used for as many codes as it can be.
+  var window = u64(0), loaded_to = at
   while at < limit {
-    symbol = @symbol_at(bits.peek(bytes, at)) else fail :unknown_code
+    if loaded_to - at < max_length { (window, loaded_to) = (bits.peek(bytes, at), at + 57) }
+    symbol = @symbol_at(window) else fail :unknown_code
     at += @lengths[symbol]
+    window = window <<% @lengths[symbol]
     if at > end { fail :cut_short }
     if written == output.size { fail :output_full }
     output[written] = symbol

@@ -156,7 +156,7 @@ inline fn Decoder.run_round(self, k: Int, edit lane: Lane, copies: Buffer, edit 
   for lookup in 0..lookups_per_load {
     invariant 0 <= count <= max_count - 2 * (lookups_per_load - lookup)
 
-    prefix = window >> (64 - first_width)
+    prefix = window >> @prefix_shift
     step = @first.steps[prefix]
     symbols.store_le16(k * region + count, @first.payloads[prefix])
     window = window <<% width_of(step)

@@ -182,7 +182,7 @@ pub fn Decoder.decode(self, bytes: [u8], start: Int, end: Int, edit output: [u8]
   require 0 <= start <= end <= 8 * bytes.size
   claim never panics
   claim terminates
-  tested claim if succeeds { result <= output.size }
+  claim if succeeds { result <= output.size }
 
   var done = Progress { at: start, written: 0 }
   if end - start >= min_batch {
@@ -196,7 +196,7 @@ pub fn Decoder.decode(self, bytes: [u8], start: Int, end: Int, edit output: [u8]
 }
 
 // The bit that the next code starts at, and how many bytes of the output are filled.
-type Progress { at: Int, written: Size }
+type Progress { at: Int where 0 <= it < 1 << 60, written: Size }
 
 // Decodes one lookup after another, until it has done every code that starts before the limit.
 fn Decoder.decode_plainly(
@@ -207,7 +207,8 @@ fn Decoder.decode_plainly(
   end: Int,
   edit output: [u8],
 ) -> Progress fails DecodeError {
-  require 0 <= done.at <= limit <= end <= 8 * bytes.size, done.written <= output.size
+  require done.at <= limit <= end <= 8 * bytes.size, done.written <= output.size
+  claim if succeeds { limit <= result.at <= end and result.written <= output.size }
 
   var at = done.at, written = done.written
 

@@ -11,6 +11,7 @@
 
 part of decoder
 
+// The lanes and the warm-up's rounds are written out where a loop would need an invariant for each.
 const lane_count = 4
 
 // A round is one load and its lookups. After two, about 49 guesses in 50 are right in prose.
@@ -19,7 +20,8 @@ const warm_up_rounds = 2
 // A batch is the bits that the lanes share at one time. Lanes don't pay on a smaller one than this.
 const min_batch = 256
 
-// A lane has room for a quarter of this many bits with its warm-up, and for this many rounds.
+// A lane has room for its share of this many bits, and for the symbols of this many rounds, with
+// its warm-up on top.
 const max_batch = 2900
 const max_expected_rounds = 20
 
@@ -34,7 +36,10 @@ const copied_size = 4 * piece_size
 // A round can decode a long code, and then two symbols for each lookup. It may store one more.
 const max_round_symbols = 1 + 2 * lookups_per_load
 const max_count = region - 1
-const max_at = 8 * copied_size + max_length + 63
+
+// It uses the long code's bits, and a number of others that fits in six bits.
+const max_round_bits = max_length + 63
+const max_at = 8 * copied_size + max_round_bits
 
 type Lane {
   // The bit of the caption at which its copy begins.
@@ -45,6 +50,10 @@ type Lane {
   count: Int where 0 <= it <= max_count = 0,
 }
 
+type Lanes = [Lane; lane_count]
+
+fn Lane.position(self) -> Int { @origin + @at }
+
 // Decodes batches until fewer bits are left than one needs.
 simd fn Decoder.decode_batches(
   self,
@@ -54,54 +63,29 @@ simd fn Decoder.decode_batches(
   edit output: [u8],
 ) -> Progress fails DecodeError {
   require 0 <= start <= end <= 8 * bytes.size
+  claim if succeeds { result.at <= end and result.written <= output.size }
 
   var copies: Buffer = [0; lane_count * region], symbols: Buffer = [0; lane_count * region]
   var done = Progress { at: start, written: 0 }
   while end - done.at >= min_batch {
+    invariant done.at <= end and done.written <= output.size
+    decreases end - done.at
+
     stop = min(end, done.at + min(max_batch, lane_count * max_expected_rounds * @round_bits))
+    var lanes = @warm_lanes(bytes, done.at, stop, edit copies, edit symbols)
 
-    // The lanes overlap by a warm-up, so that they all finish at about the same time.
-    spacing = ((stop - done.at - warm_up_rounds * @round_bits) / lane_count).round_down(@grain)
-    var lanes = [Lane { origin: 0, at: 0 }; lane_count]
-    for k in 0..lane_count {
-      lanes[k] = start_lane(k, bytes, done.at + k * spacing, edit copies)
-    }
-
-    for _ in 0..warm_up_rounds {
-      for k in 0..lane_count { @run_round(k, edit lanes[k], copies, edit symbols) }
-    }
-
-    var bounds = [done.at; lane_count + 1], goal = 0
-    for k in 1..lane_count {
-      bounds[k] = lanes[k].origin + lanes[k].at
-      lanes[k].count = 0
-    }
-
-    bounds[lane_count] = stop
-    for k in 0..lane_count {
-      limit = bounds[k + 1] - lanes[k].origin
-      write_barrier(k, limit, edit copies)
-      goal += limit
-    }
-
-    // A lane can also stop short, if it's full or its bits aren't a code.
-    var reached = 0
-    loop {
-      var total = 0
-      for k in 0..lane_count {
-        @run_round(k, edit lanes[k], copies, edit symbols)
-        total += lanes[k].at
-      }
-
-      if total >= goal or total <= reached { break }
-      reached = total
-    }
+    // Lane k is to decode from bound k up to the next.
+    bounds = [done.at, lanes[1].position(), lanes[2].position(), lanes[3].position(), stop]
+    @run_to_limits(edit lanes, bounds, edit copies, edit symbols)
 
     for k in 0..lane_count {
+      invariant done.at <= end and done.written <= output.size
+      invariant k == 0 or done.at >= min(bounds[k], stop)
+
       limit = min(bounds[k + 1], stop)
       if done.at == bounds[k] {
         found = symbols[k * region..k * region + lanes[k].count]
-        done = @accept(found, lanes[k].origin + lanes[k].at, done, limit, edit output)
+        done = @accept(found, lanes[k].position(), done, limit, edit output)
       }
 
       if done.at < limit { done = @decode_plainly(bytes, done, limit, end, edit output) }
@@ -109,6 +93,81 @@ simd fn Decoder.decode_batches(
   }
 
   done
+}
+
+// Spreads the lanes over a batch, and warms them up. Only the first keeps what it has decoded.
+inline fn Decoder.warm_lanes(
+  self,
+  bytes: [u8],
+  start: Int,
+  stop: Int,
+  edit copies: Buffer,
+  edit symbols: Buffer,
+) -> Lanes {
+  require bytes.size >= piece_size, 0 <= start, stop <= 8 * bytes.size
+  require warm_up_rounds * @round_bits <= stop - start <= max_batch
+  claim result[0].has_copied(result[1].position()) and result[1].has_copied(result[2].position())
+  claim result[2].has_copied(result[3].position()) and result[3].has_copied(stop)
+
+  // The lanes overlap by a warm-up, so that they all finish at about the same time.
+  even_spacing = (stop - start - warm_up_rounds * @round_bits) / lane_count
+  spacing = even_spacing - even_spacing % @grain
+  var lanes = [
+    start_lane(0, bytes, start, edit copies),
+    start_lane(1, bytes, start + spacing, edit copies),
+    start_lane(2, bytes, start + 2 * spacing, edit copies),
+    start_lane(3, bytes, start + 3 * spacing, edit copies),
+  ]
+
+  @run_each(edit lanes, copies, edit symbols)
+  @run_each(edit lanes, copies, edit symbols)
+  lanes[1].count = 0
+  lanes[2].count = 0
+  lanes[3].count = 0
+  lanes
+}
+
+// Whether the lane's copy reaches a position.
+fn Lane.has_copied(self, position: Int) -> Bool { @origin <= position <= @origin + 8 * copied_size }
+
+// Runs the lanes until each is at its limit. One can also pass it, after a bad guess, or stop
+// short, if it's full or its bits aren't a code.
+inline fn Decoder.run_to_limits(
+  self,
+  edit lanes: Lanes,
+  bounds: [Int; lane_count + 1],
+  edit copies: Buffer,
+  edit symbols: Buffer,
+) {
+  require lanes[0].has_copied(bounds[1]), lanes[1].has_copied(bounds[2])
+  require lanes[2].has_copied(bounds[3]), lanes[3].has_copied(bounds[4])
+
+  var goal = 0
+  for k in 0..lane_count {
+    invariant 0 <= goal <= k * 8 * copied_size
+
+    limit = bounds[k + 1] - lanes[k].origin
+    write_barrier(k, limit, edit copies)
+    goal += limit
+  }
+
+  var reached = 0
+  loop {
+    invariant 0 <= reached <= goal
+    decreases goal - reached
+
+    @run_each(edit lanes, copies, edit symbols)
+    total = lanes[0].at + lanes[1].at + lanes[2].at + lanes[3].at
+    if total >= goal or total <= reached { break }
+    reached = total
+  }
+}
+
+inline fn Decoder.run_each(self, edit lanes: Lanes, copies: Buffer, edit symbols: Buffer) {
+  @run_round(0, edit lanes[0], copies, edit symbols)
+  @run_round(1, edit lanes[1], copies, edit symbols)
+  @run_round(2, edit lanes[2], copies, edit symbols)
+  @run_round(3, edit lanes[3], copies, edit symbols)
 }
 
 // Copies the bits from a position on to a lane's region, or as many as there are.
@@ -138,6 +197,7 @@ inline fn write_barrier(k: Int, limit: Int, edit copies: Buffer) {
 
 inline fn Decoder.run_round(self, k: Int, edit lane: Lane, copies: Buffer, edit symbols: Buffer) {
   require 0 <= k < lane_count
+  claim lane.origin == old lane.origin and old lane.at <= lane.at <= old lane.at + max_round_bits
 
   var at = lane.at, count = lane.count
   if at > 8 * copied_size or count > max_count - max_round_symbols { return }

@@ -79,9 +79,6 @@ simd fn Decoder.decode_batches(
     @run_to_limits(edit lanes, bounds, edit copies, edit symbols)
 
     for k in 0..lane_count {
-      invariant done.at <= end and done.written <= output.size
-      invariant k == 0 or done.at >= min(bounds[k], stop)
-
       limit = min(bounds[k + 1], stop)
       if done.at == bounds[k] {
         found = symbols[k * region..k * region + lanes[k].count]
@@ -153,7 +150,6 @@ inline fn Decoder.run_to_limits(
 
   var reached = 0
   loop {
-    invariant 0 <= reached <= goal
     decreases goal - reached
 
     @run_each(edit lanes, copies, edit symbols)

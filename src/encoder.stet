@@ -110,6 +110,8 @@ inline fn put_singles(
   edit cursor: Cursor,
   edit output: [u8],
 ) -> Size {
+  claim result > 0 or bytes.is_empty()
+
   var joined = u64(0), width = 0, done = 0
   for byte in bytes {
     entry = u64(singles[byte])

@@ -79,6 +79,9 @@ simd fn Decoder.decode_batches(
     @run_to_limits(edit lanes, bounds, edit copies, edit symbols)
 
     for k in 0..lane_count {
+      // Whatever the lanes found, the decoding reaches each bound in turn, and so the batch ends.
+      invariant k == 0 or done.at >= min(bounds[k], stop)
+
       limit = min(bounds[k + 1], stop)
       if done.at == bounds[k] {
         found = symbols[k * region..k * region + lanes[k].count]

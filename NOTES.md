@@ -3,6 +3,7 @@
 ## Open questions
 - The spec doesn't say how exhibit numbers are given. A caption's number is its position in the collection, from 0. A museum with gaps in its numbering packs an empty caption for each gap.
 - The spec doesn't ask for a checksum, and there is none. Damage that leaves a caption well formed gives wrong text instead of a refusal.
+- The spec doesn't say how many "a few kilobytes" is. The decoder's tables may take up to 7 KiB. With a first table of 10 bits they'd fit in 5 KiB, and reading would be slower.
 
 ## Rules that must always hold
 1. Every caption reads back exactly as it was packed, in any order, even if it's empty or the whole collection uses one symbol.

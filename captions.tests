@@ -83,6 +83,11 @@ test "every byte, with counts so skewed that the length limit binds" {
   expect_round_trip(text.chunks(301).map(caption => copy caption))
 }
 
+test "of bytes that are equally common, the highest is stored with the shortest code" {
+  lengths = stored_lengths(pack([[1, 2, 128]]))
+  expect [lengths[1], lengths[2], lengths[128]] == [2, 2, 1]
+}
+
 test "parts of any size join to the plain packer's bytes" (seed: u32, extra: u8) {
   // A run of captions may take no bits, or too few to fill a byte, or far more than the other runs.
   var rng = random.new(seed), captions = List<List<u8>>()

@@ -66,6 +66,30 @@ test "a tie gives the longer code to the lower byte" {
   expect best_lengths(counts_of([5, 5, 5]))[..3] == [2, 2, 1]
 }
 
+test "a tie goes the same way all along the range of bytes" {
+  // Of three equal counts, just one gets a code of one bit.
+  for low in 0..symbol_count - 2 {
+    for high in [low + 2, max(low + 2, 128), symbol_count - 1] {
+      var counts = [0; symbol_count]
+      for symbol in [low, low + 1, high] { counts[symbol] = 1 }
+      lengths = best_lengths(counts)
+      expect [lengths[low], lengths[low + 1], lengths[high]] == [2, 2, 1]
+    }
+  }
+}
+
+// With so few different counts, most bytes are tied with many others.
+type SmallCount = Int where 0 <= it <= 3
+
+test "of two bytes that are equally common, the lower never has the shorter code" (
+  drawn: [SmallCount; symbol_count],
+) {
+  lengths = best_lengths(counts_of(drawn.map(count => Int(count))))
+  for high in 0..symbol_count {
+    expect (every low in 0..high { drawn[low] != drawn[high] or lengths[low] >= lengths[high] })
+  }
+}
+
 // Counts of very different sizes are what make the limit matter.
 type Magnitude = Int where 0 <= it <= 30
 type SkewedCounts = List<(u8, Magnitude)> where it.size <= 32

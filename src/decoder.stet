@@ -11,6 +11,7 @@ part lanes
 import ./bits
 import ./code { Code }
 import ./lengths { Lengths, max_length, symbol_count }
+import ./walk { DecodeError }
 
 const first_width = 11
 const first_size = 1 << first_width
@@ -60,8 +61,6 @@ pub type Decoder {
   // Every length is a multiple of this. A guess that's out by anything else never falls into step.
   grain: Int where 1 <= it <= max_length,
 }
-
-pub type DecodeError = unknown_code | cut_short | output_full
 
 pub fn Decoder.new(code: Code) -> Decoder {
   var first = FirstTable { steps: [0; first_size], payloads: [0; first_size] }

@@ -140,3 +140,15 @@ proof fn owned_below(lengths: Lengths, pattern: Int, length: Length, symbol: Int
     }
   }
 }
+
+pub proof fn gaps_mean_one_bit(lengths: Lengths, symbol: u8) {
+  require is_possible(lengths)
+  claim all_taken(lengths) == 32_768 or lengths[symbol] <= 1
+
+  if all_taken(lengths) != 32_768 and lengths[symbol] > 1 {
+    sum_without(lengths, symbol, length => patterns_taken(length))
+    prove lengths.without(symbol).count(length => length > 0) == 0
+    prove every length in lengths.without(symbol) { length == 0 }
+    sum_bounds(lengths.without(symbol), length => patterns_taken(length), 0, 0)
+  }
+}

@@ -6,7 +6,7 @@
 //
 // Eleven ones always find an entry that uses no bits, which is how lanes.stet stops a lane.
 
-part lanes
+part lanes, proofs/tables
 
 import ./bits
 import ./code { Code }
@@ -24,7 +24,7 @@ const second_size = symbol_count + (1 << max_second_width)
 
 // An entry's step has how many symbols it decodes in its top two bits, and how many bits they take
 // in the other six. A processor's shift uses just those six, so it needs no mask.
-type Step = u8 where it == 0 or (1 <= it >> 6 <= 2 and it & 63 <= first_width)
+type Step = u8 where it == 0 or (1 <= it >> 6 <= 2 and 1 <= it & 63 <= first_width)
 
 fn step_of(count: u8, width: u8) -> Step { (count << 6) | width }
 fn count_of(step: Step) -> Int { step >> 6 }
@@ -37,7 +37,12 @@ fn width_of(step: Step) -> Int { step & 63 }
 // so that the fast loops can treat every entry alike, with no branch.
 type FirstTable { steps: [Step; first_size], payloads: [u16; first_size] }
 
-fn payload_of(low: u8, high: u8) -> u16 { (u16(high) << 8) | u16(low) }
+fn payload_of(low: u8, high: u8) -> u16 {
+  claim result == 256 * high + low
+
+  (u16(high) << 8) | u16(low)
+}
+
 fn low_of(payload: u16) -> u8 { u8.wrap(payload) }
 fn high_of(payload: u16) -> u8 { u8(payload >> 8) }
 
@@ -47,7 +52,7 @@ type SecondTable = [u8; second_size]
 pub type Decoder {
   first: FirstTable,
   second: SecondTable,
-  lengths: Lengths,
+  pub readonly lengths: Lengths,
 
   // This is always 64 - first_width. A shift by a constant would take one more instruction.
   prefix_shift: Int where 64 - first_width <= it < 64,
@@ -61,25 +66,27 @@ pub type Decoder {
   // Every length is a multiple of this. A guess that's out by anything else never falls into step.
   grain: Int where 1 <= it <= max_length,
 }
+  claim is_possible(@lengths) and tables_are_right(@first, @second, @lengths)
+  // A link is to a part of at most 16 entries.
+  claim every prefix in 0..first_size {
+    @first.steps[prefix] != 0 or high_of(@first.payloads[prefix]) <= max_second_width
+  }
 
 pub fn Decoder.new(code: Code) -> Decoder {
+  claim never panics
+  claim result.lengths == code.lengths
+
   var first = FirstTable { steps: [0; first_size], payloads: [0; first_size] }
   first.add_short_codes(code)
   first.add_pairs(code)
   first.add_links(code)
   var second = second_table(first, code)
-
-  // If the code of all ones is short, there are no others in the second table, and it goes there.
-  last = first_size - 1
-  if first.steps[last] != 0 {
-    second[..2].fill(low_of(first.payloads[last]))
-    first.steps[last] = 0
-    first.payloads[last] = payload_of(0, 1)
-  }
+  first.add_barrier(code, edit second)
 
   // The code suits its text, so each entry is looked up about as often as any other.
   short_entries = first.steps.partition_point(step => step != 0)
   widths = first.steps.sum(step => width_of(step))
+  proof widths_add_up(first.steps, code.lengths, short_entries)
   Decoder {
     first,
     second,
@@ -92,6 +99,8 @@ pub fn Decoder.new(code: Code) -> Decoder {
 }
 
 fn common_divisor(lengths: Lengths) -> Int {
+  claim 1 <= result <= max_length
+
   var divisor = 0
   for length in lengths {
     if divisor != 1 and length > 0 { divisor = divisor.gcd(length) }
@@ -101,74 +110,229 @@ fn common_divisor(lengths: Lengths) -> Int {
 }
 
 fn FirstTable.add_short_codes(edit self, code: Code) {
+  proved require every prefix in 0..first_size { @steps[prefix] == 0 and @payloads[prefix] == 0 }
+  claim never panics
+  claim @has_entries(code.lengths) and @has_no_links()
+
   for symbol, length in code.lengths {
+    invariant every prefix in 0..first_size {
+      if short_owner(code.lengths, prefix) is some(done) and done < symbol {
+        @steps[prefix] == 64 + code.lengths[done] and @payloads[prefix] == done
+      } else {
+        @steps[prefix] == 0 and @payloads[prefix] == 0
+      }
+    }
+
     if length == 0 or length > first_width { continue }
+    proof short_block(code.lengths, u8(symbol))
     spare = first_width - length
     at = Int(code.words[symbol]) << spare
     @steps[at..at + (1 << spare)].fill(step_of(1, length))
     @payloads[at..at + (1 << spare)].fill(u16(symbol))
   }
+
+  proof single_entries(code.lengths)
 }
 
 // Gives an entry a second symbol if the bits after its first code hold the whole of another,
 // unless they're all ones.
 simd fn FirstTable.add_pairs(edit self, code: Code) {
+  proved require @has_entries(code.lengths) and @has_no_links()
+  claim never panics
+  claim @has_entries(code.lengths) and @has_no_links()
+
   // Symbols of one length have the same second symbols, so only the first of them works those out.
-  var models: [Int?; first_width] = [none; first_width]
+  var models: [u8?; first_width] = [none; first_width]
   for symbol, length in code.lengths {
-    if length == 0 or length >= first_width { continue }
-    size = 1 << (first_width - length)
-    at = Int(code.words[symbol]) * size
-    if models[length] is some(model) {
-      @steps.copy_items(model, at, size)
-      @payloads.copy_items(model, at, size)
-      for edit payload in @payloads[at..at + size] { payload = (payload & 0xff00) | u16(symbol) }
-      continue
+    invariant @has_entries(code.lengths) and @has_no_links()
+    invariant every n in 0..first_width {
+      if models[n] is some(model) { code.lengths[model] == n }
     }
 
-    models[length] = at
-    for rest in 0..size - 1 {
-      next = low_of(@payloads[rest << length])
-      width = length + code.lengths[next]
-      if @steps[rest << length] != 0 and width <= first_width {
-        @steps[at + rest] = step_of(2, width)
-        @payloads[at + rest] = payload_of(u8(symbol), next)
-      }
+    if length == 0 or length >= first_width { continue }
+    if models[length] is some(model) {
+      @copy_pairs(code, model, u8(symbol))
+    } else {
+      models[length] = u8(symbol)
+      @find_pairs(code, u8(symbol))
     }
   }
 }
 
+inline fn FirstTable.find_pairs(edit self, code: Code, symbol: u8) {
+  require 1 <= code.lengths[symbol] < first_width
+  proved require @has_entries(code.lengths) and @has_no_links()
+  claim never panics
+  claim @has_entries(code.lengths) and @has_no_links()
+
+  length = code.lengths[symbol]
+  size = 1 << (first_width - length)
+  at = Int(code.words[symbol]) * size
+  proof short_block(code.lengths, symbol)
+  for rest in 0..size - 1 {
+    invariant @has_entries(code.lengths) and @has_no_links()
+
+    prove rest << length < first_size by { cases length }
+    next = low_of(@payloads[rest << length])
+    width = length + code.lengths[next]
+    if @steps[rest << length] != 0 and width <= first_width {
+      proof pair_entry(code.lengths, symbol, at + rest, next)
+      @steps[at + rest] = step_of(2, width)
+      @payloads[at + rest] = payload_of(symbol, next)
+    }
+  }
+}
+
+inline fn FirstTable.copy_pairs(edit self, code: Code, model: u8, symbol: u8) {
+  require 1 <= code.lengths[symbol] < first_width
+  proved require code.lengths[model] == code.lengths[symbol]
+  proved require @has_entries(code.lengths) and @has_no_links()
+  claim never panics
+  claim @has_entries(code.lengths) and @has_no_links()
+
+  size = 1 << (first_width - code.lengths[symbol])
+  (from, to) = (Int(code.words[model]) * size, Int(code.words[symbol]) * size)
+  proof short_block(code.lengths, model)
+  proof short_block(code.lengths, symbol)
+  @steps.copy_items(from, to, size)
+  @payloads.copy_items(from, to, size)
+  for edit payload in @payloads[to..to + size] { payload = (payload & 0xff00) | u16(symbol) }
+
+  prove every prefix in to..to + size {
+    @steps[prefix] != 0
+      and low_of(@payloads[prefix]) == symbol
+      and is_entry(code.lengths, prefix, @steps[prefix], @payloads[prefix])
+  } by {
+    copied = prefix - to + from
+    prove short_owner(code.lengths, copied) == model
+    prove @steps[prefix] == (old @steps)[copied]
+    prove @payloads[prefix] == ((old @payloads)[copied] & 0xff00) | u16(symbol)
+    copied_entry(
+      code.lengths,
+      model,
+      copied,
+      symbol,
+      prefix,
+      (old @steps)[copied],
+      (old @payloads)[copied],
+    )
+  }
+}
+
 fn FirstTable.add_links(edit self, code: Code) {
+  proved require @has_entries(code.lengths) and @has_no_links()
+  claim never panics
+  claim @has_entries(code.lengths) and @has_links(code.lengths)
+
+  proof links_arent_short(code.lengths)
+
   // The long codes come after all the short ones.
   var first_link = first_size
   for symbol, length in code.lengths {
+    invariant 0 <= first_link <= first_size
+    invariant first_link == first_size or part_width(code.lengths, first_link) > 0
+    invariant every prefix in 0..first_size {
+      if part_width(code.lengths, prefix) == 0 {
+        @payloads[prefix] == (old @payloads)[prefix]
+      } else if longest_symbol(code.lengths, prefix) < symbol {
+        @payloads[prefix] == 256 * part_width(code.lengths, prefix) and prefix >= first_link
+      } else {
+        @payloads[prefix] <= 256 * part_width(code.lengths, prefix)
+      }
+    }
+
+    proof sets_part_width(code.lengths, u8(symbol))
     if length <= first_width { continue }
+    proof long_block(code.lengths, u8(symbol))
     extra = length - first_width
     prefix = Int(code.words[symbol] >> extra)
     @payloads[prefix] = max(@payloads[prefix], payload_of(0, extra))
     first_link = min(first_link, prefix)
   }
 
+  proof links_come_last(code.lengths, first_link)
+  spec widths = @payloads
   var start = 0
-  for edit link in @payloads[first_link..] {
-    link = payload_of(u8(start), high_of(link))
-    start += 1 << high_of(link)
+  for prefix in first_link..first_size {
+    invariant start == part_start(code.lengths, prefix)
+    invariant every other in 0..first_size {
+      @payloads[other]
+        == widths[other] + if other < prefix { part_start(code.lengths, other) } else { 0 }
+    }
+
+    proof part_starts_fit(code.lengths, prefix)
+    proof unfold part_start(code.lengths, prefix + 1)
+    width = high_of(@payloads[prefix])
+    prove width == part_width(code.lengths, prefix) and width > 0
+    @payloads[prefix] = payload_of(u8(start), width)
+    start += 1 << width
   }
 }
 
 fn second_table(first: FirstTable, code: Code) -> SecondTable {
+  proved require first.has_entries(code.lengths) and first.has_links(code.lengths)
+  claim never panics
+  claim has_long_codes(result, code.lengths, symbol_count)
+
   var second = [u8(0); second_size]
   for symbol, length in code.lengths {
+    invariant has_long_codes(second, code.lengths, symbol)
+
     if length <= first_width { continue }
     word = Int(code.words[symbol])
     extra = length - first_width
+    proof long_block(code.lengths, u8(symbol))
+    proof part_starts_fit(code.lengths, word >> extra)
     link = first.payloads[word >> extra]
+    prove high_of(link) == part_width(code.lengths, word >> extra)
+      and low_of(link) == part_start(code.lengths, word >> extra)
     spare = high_of(link) - extra
     at = Int(low_of(link)) + ((word % (1 << extra)) << spare)
+    prove at == first_slot(code.lengths, u8(symbol))
+      and 1 << spare == slot_count(code.lengths, u8(symbol))
+    proof slots_in_part(code.lengths, u8(symbol))
+    spec before = second
     second[at..at + (1 << spare)].fill(u8(symbol))
+    proof adds_long_code(code.lengths, u8(symbol), before, second)
   }
 
   second
+}
+
+// If the code of all ones is short, there are no others in the second table, and it goes there.
+fn FirstTable.add_barrier(edit self, code: Code, edit second: SecondTable) {
+  proved require @has_entries(code.lengths) and @has_links(code.lengths)
+  proved require has_long_codes(second, code.lengths, symbol_count)
+  claim never panics
+  claim tables_are_right(self, second, code.lengths)
+  claim every prefix in 0..first_size {
+    (@steps[prefix] != 0)
+      == (prefix < first_size - 1 and short_owner(code.lengths, prefix) is not none)
+  }
+
+  claim every prefix in 0..first_size {
+    @steps[prefix] != 0 or high_of(@payloads[prefix]) <= max_second_width
+  } by {
+    part_starts_fit(code.lengths, prefix)
+  }
+
+  last = first_size - 1
+  if @steps[last] != 0 {
+    second[..2].fill(low_of(@payloads[last]))
+    @steps[last] = 0
+    @payloads[last] = payload_of(0, 1)
+  }
+
+  prove every pattern in 0..1 << max_length {
+    looked_up(self, second, pattern) == owner(code.lengths, pattern)
+  } by {
+    finds_owner(old self, old second, code.lengths, pattern)
+    kind_of_prefix(code.lengths, pattern)
+    prefixes_in_order(code.lengths, pattern / 16, last)
+    part_starts_fit(code.lengths, pattern / 16)
+  }
+
+  proof unfold tables_are_right(self, second, code.lengths)
 }
 
 // One load gives 57 bits, which is enough for five lookups in the first table.
@@ -251,11 +415,14 @@ fn Decoder.decode_plainly(
 
 // Returns the symbol whose code is at the top of the window.
 inline fn Decoder.symbol_at(self, window: u64) -> u8? {
+  claim result == owner(@lengths, window >> (64 - max_length))
+
+  proof looks_up(self, window)
   prefix = window >> (64 - first_width)
   payload = @first.payloads[prefix]
   if @first.steps[prefix] != 0 { return low_of(payload) }
 
   part_width = Int(high_of(payload))
-  if not (1 <= part_width <= max_second_width) { return none }
+  if part_width == 0 { return none }
   @second[u64(low_of(payload)) + ((window <<% first_width) >> (64 - part_width))]
 }

@@ -152,3 +152,22 @@ pub proof fn gaps_mean_one_bit(lengths: Lengths, symbol: u8) {
     sum_bounds(lengths.without(symbol), length => patterns_taken(length), 0, 0)
   }
 }
+
+// A higher pattern begins with a code that's at least as long, unless the code has gaps.
+pub proof fn longer_after(lengths: Lengths, low: Int, high: Int) {
+  require is_possible(lengths), 0 <= low <= high < 32_768
+  claim if owner(lengths, high) is some(later) {
+    owner(lengths, low) is some(earlier) and lengths[earlier] <= lengths[later]
+  } else {
+    if owner(lengths, low) is some(earlier) { lengths[earlier] == 1 }
+  }
+
+  no_gaps(lengths, low)
+  no_gaps(lengths, high)
+  if owner(lengths, low) is some(earlier) {
+    gaps_mean_one_bit(lengths, earlier)
+    if owner(lengths, high) is some(later) and lengths[later] < lengths[earlier] {
+      codes_rise(lengths, later, earlier)
+    }
+  }
+}

@@ -6,7 +6,7 @@
 //
 // Eleven ones always find an entry that uses no bits, which is how lanes.stet stops a lane.
 
-part lanes, proofs/tables
+part lanes, proofs/tables, proofs/decoding
 
 import ./bits
 import ./code { Code }
@@ -371,18 +371,58 @@ fn Decoder.decode_plainly(
   edit output: [u8],
 ) -> Progress fails DecodeError {
   require done.at <= limit <= end <= 8 * bytes.size, done.written <= output.size
+  spec had = (old output)[..done.written]
+  claim never panics
   claim if succeeds { limit <= result.at <= end and result.written <= output.size }
+  claim if succeeds {
+    advances(@lengths, bytes, done.at, had, result.at, output[..result.written])
+      and is_untouched(output, old output, result.written)
+  }
+
+  claim if fails error {
+    walk.walk(@lengths, bytes, done.at, end, output.size - done.written).error == error
+  }
 
   var at = done.at, written = done.written
+  proof stays(@lengths, bytes, at, had)
 
   // A pass uses at most 59 bits. So more symbols follow it, and overwrite any byte that it stored
   // beyond its own.
   while limit - at >= 64 and output.size - written >= 2 * lookups_per_load {
+    invariant done.at <= at <= limit and written <= output.size
+    invariant advances(@lengths, bytes, done.at, had, at, output[..written])
+    invariant is_untouched(output, old output, written + Int(at < limit))
+    decreases limit - at
+
+    spec (pass_at, pass_written) = (at, written)
     var window = bits.peek(bytes, at), step: Step = 0
-    for _ in 0..lookups_per_load {
+    for lookup in 0..lookups_per_load {
+      invariant pass_at
+        <= at
+        <= pass_at + first_width * (if step == 0 { max(lookup - 1, 0) } else { lookup })
+      invariant step == 0 or at > pass_at
+      invariant pass_written
+        <= written
+        <= pass_written + 2 * (if step == 0 { max(lookup - 1, 0) } else { lookup })
+      invariant shows(window, bytes, at, 57 - first_width * lookup)
+      invariant advances(@lengths, bytes, done.at, had, at, output[..written])
+      invariant is_untouched(output, old output, written + if step == 0 { 2 } else { 1 })
+
       prefix = window >> (64 - first_width)
       step = @first.steps[prefix]
+      spec has = output[..written]
       output.store_le16(written, @first.payloads[prefix])
+      proof looks_up_more(
+        self,
+        window,
+        bytes,
+        57 - first_width * lookup,
+        done.at,
+        had,
+        at,
+        has,
+        output,
+      )
       written += count_of(step)
       at += width_of(step)
       window = window <<% width_of(step)
@@ -390,24 +430,66 @@ fn Decoder.decode_plainly(
 
     // A link uses no bits, so the lookups after it all found the same link.
     if step == 0 {
+      proof takes_step(
+        @lengths,
+        bits.peek(bytes, at),
+        bytes,
+        57,
+        done.at,
+        had,
+        at,
+        output[..written],
+        end,
+        output.size,
+      )
       symbol = @symbol_at(bits.peek(bytes, at)) else fail :unknown_code
+      spec has = output[..written]
       output[written] = symbol
       written += 1
       at += @lengths[symbol]
+      prove output[..written] == has + [symbol]
     }
   }
 
   // Near the end, a load has to be padded, so each one is used for as many codes as it can be.
   var window = u64(0), loaded_to = at
   while at < limit {
+    invariant done.at <= at <= end and written <= output.size
+    invariant at == loaded_to or (loaded_to - at <= 57 and shows(window, bytes, at, loaded_to - at))
+    invariant advances(@lengths, bytes, done.at, had, at, output[..written])
+    invariant is_untouched(output, old output, written + Int(at < limit))
+    decreases end - at
+
     if loaded_to - at < max_length { (window, loaded_to) = (bits.peek(bytes, at), at + 57) }
+    spec has = output[..written]
+    proof takes_step(
+      @lengths,
+      window,
+      bytes,
+      loaded_to - at,
+      done.at,
+      had,
+      at,
+      has,
+      end,
+      output.size,
+    )
     symbol = @symbol_at(window) else fail :unknown_code
+    proof bits.shifted_shows(
+      window,
+      bytes,
+      at,
+      loaded_to - at,
+      @lengths[symbol],
+      loaded_to - at - @lengths[symbol],
+    )
     at += @lengths[symbol]
     window = window <<% @lengths[symbol]
     if at > end { fail :cut_short }
     if written == output.size { fail :output_full }
     output[written] = symbol
     written += 1
+    prove output[..written] == has + [symbol]
   }
 
   Progress { at, written }

@@ -6,7 +6,7 @@
 //
 // Eleven ones always find an entry that uses no bits, which is how lanes.stet stops a lane.
 
-part lanes, proofs/tables, proofs/decoding
+part lanes, proofs/tables, proofs/decoding, proofs/lanes
 
 import ./bits
 import ./code { Code }
@@ -66,6 +66,7 @@ pub type Decoder {
   // Every length is a multiple of this. A guess that's out by anything else never falls into step.
   grain: Int where 1 <= it <= max_length,
 }
+  claim @prefix_shift == 64 - first_width
   claim is_possible(@lengths) and tables_are_right(@first, @second, @lengths)
   // A link is to a part of at most 16 entries.
   claim every prefix in 0..first_size {
@@ -347,15 +348,36 @@ pub fn Decoder.decode(self, bytes: [u8], start: Int, end: Int, edit output: [u8]
   claim terminates
   claim if succeeds { result <= output.size }
 
+  // It finds the text that a walk does, or fails for the same reason.
+  spec walked = walk.walk(@lengths, bytes, start, end, (old output).size)
+  claim if fails error { walked.error == error }
+  claim if succeeds { walked.error is none and output[..result] == walked.text }
+  claim if succeeds { output[result..] == (old output)[result..] }
+
   var done = Progress { at: start, written: 0 }
   if end - start >= min_batch {
     // A caption is seldom in the cache, so all of its first batch is asked for at once.
     for line in 0..max_batch.ceil_div(8 * 64) + 1 { bytes.prefetch(min(64 * line, bytes.size - 1)) }
     done = @decode_batches(bytes, start, end, edit output)
+    proof walk_follows(
+      @lengths,
+      bytes,
+      start,
+      [],
+      done.at,
+      output[..done.written],
+      end,
+      output.size,
+    )
+    proof walk.first_step(@lengths, bytes, end, end, output.size - done.written)
     if done.at == end { return done.written }
   }
 
-  @decode_plainly(bytes, done, end, end, edit output).written
+  spec had = output[..done.written]
+  size = @decode_plainly(bytes, done, end, end, edit output).written
+  proof walk_follows(@lengths, bytes, done.at, had, end, output[..size], end, output.size)
+  proof walk.first_step(@lengths, bytes, end, end, output.size - size)
+  size
 }
 
 // The bit that the next code starts at, and how many bytes of the output are filled.

@@ -13,13 +13,17 @@
 
 pub module
 
+part src/format
+
 import parallel
+import ./src/bits
 import ./src/code { Code }
 import ./src/counting { count_bytes }
 import ./src/decoder { Decoder }
 import ./src/encoder { Encoder }
 import ./src/index { Index, Position }
 import ./src/lengths { Lengths, best_lengths, max_length, symbol_count }
+import ./src/walk
 
 const magic = "PCC1"
 const count_at = 4
@@ -148,13 +152,23 @@ pub type Reader {
   bit_count: Position,
   boundaries: Index,
   tables: Decoder,
+
+  // The bytes that were opened, for claims. It takes no room.
+  pub readonly packed: ProofOnly<List<u8>>,
 } where boundaries.size == count + 1 and bit_count <= 8 * coded.size
+  claim is_pack(@packed) and @count == count_in(@packed) and @longest == longest_in(@packed)
+  claim @coded == coded_in(@packed) and @bit_count == bit_count_in(@packed)
+  claim @boundaries.is_of(index_in(@packed), @bit_count)
+  claim @tables.lengths == lengths_in(@packed)
 
 // Checks the header and builds the tables. It takes the same time for any number of captions, so
 // damage to one caption is only found when that one is read.
 pub fn open(packed: [u8]) -> Reader fails OpenError {
   claim never allocates
+  claim never panics
   claim terminates
+  claim succeeds == is_pack(packed)
+  claim if succeeds { result.packed == packed }
   claim if succeeds { code.is_possible(stored_lengths(packed)) }
 
   // A small pack can't ask its caller for a vast buffer, or for a vast number of reads.
@@ -184,14 +198,19 @@ pub fn open(packed: [u8]) -> Reader fails OpenError {
   if boundaries.position(0) != 0 or boundaries.position(count) != bit_count { fail :bad_index }
 
   coded = packed[header_size..index_at]
-  Reader { count, longest, coded, bit_count, boundaries, tables: Decoder(shared_code) }
+  tables = Decoder(shared_code)
+  Reader { count, longest, coded, bit_count, boundaries, tables, packed: proof_only(packed) }
 }
 
 fn stored_lengths(packed: [u8]) -> Lengths {
   require packed.size >= header_size
+  claim never panics
+  claim result == lengths_in(packed)
 
   var stored: Lengths = [0; symbol_count]
   for pair in 0..symbol_count / 2 {
+    invariant every symbol in 0..2 * pair { stored[symbol] == length_in(packed, symbol) }
+
     stored[2 * pair] = packed[lengths_at + pair] >> 4
     stored[2 * pair + 1] = packed[lengths_at + pair] & 0xf
   }
@@ -212,6 +231,18 @@ pub fn Reader.read(self, number: Int, edit buffer: [u8]) -> Size fails ReadError
     0 <= @boundaries.position(number) <= @boundaries.position(number + 1) <= 8 * @coded.size
   }
 
+  // It gives the text that walking the code bit by bit gives, or fails for the same reason.
+  spec size = (old buffer).size
+  claim if fails error {
+    caption_in(@packed, number, size) fails reason and reason == error
+  }
+
+  claim if succeeds {
+    caption_in(@packed, number, size) returns text and buffer[..result] == text
+  }
+
+  claim if succeeds { buffer[result..] == (old buffer)[result..] }
+
   if not (0 <= number < @count) { fail :no_such_caption }
   start = @boundaries.position(number)
   end = @boundaries.position(number + 1)
@@ -221,6 +252,19 @@ pub fn Reader.read(self, number: Int, edit buffer: [u8]) -> Size fails ReadError
   own_bytes = @coded[start / 8..end.ceil_div(8)]
   skipped = 8 * (start / 8)
   room = min(buffer.size, @longest)
+  proof {
+    bits.same_bytes(own_bytes, 0, own_bytes.size, @coded, start / 8)
+    walk.same_walk(
+      @tables.lengths,
+      own_bytes,
+      start - skipped,
+      end - skipped,
+      room,
+      @coded,
+      skipped,
+    )
+  }
+
   @tables.decode(own_bytes, start - skipped, end - skipped, edit buffer[..room]) catch error {
     fail match error {
       :unknown_code => ReadError.unknown_code

@@ -1,5 +1,4 @@
 import random
-import ./src/bits
 
 fn read_copy(reader: Reader, number: Int) -> List<u8> fails ReadError {
   var buffer = List.filled(reader.longest, u8(0))

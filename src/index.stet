@@ -66,11 +66,48 @@ pub fn room(size: Size, widest: Position, greatest: Position) -> Size {
   1 + widths.bit_count(size).ceil_div(8)
 }
 
+// Whether the bytes are just long enough for an index of that many positions.
+pub spec fn is_index(bytes: [u8], size: Int, greatest: Int) -> Bool {
+  offset = bytes.first() else return false
+  bit_count = size.ceil_div(32) * width_for(greatest) + size * offset
+  1 <= offset <= 56 and bytes.size == 1 + bit_count.ceil_div(8)
+}
+
+// The position that an index has for a number.
+pub spec fn position_in(bytes: [u8], greatest: Int, number: Int) -> Int {
+  claim result >= 0
+
+  offset = bytes.first() else return 0
+  position_in_blocks(bytes[1..], width_for(greatest), offset, number)
+}
+
+spec fn position_in_blocks(blocks: [u8], base: Int, offset: Int, number: Int) -> Int {
+  opaque
+
+  claim result >= 0
+
+  block_at = (number / 32) * (base + 32 * offset)
+  bits.number_at(blocks, block_at, base)
+    + bits.number_at(blocks, block_at + base + (number % 32) * offset, offset)
+}
+
+spec fn width_for(greatest: Int) -> Int { max(u64.wrap(greatest).bit_width(), 1) }
+
 pub type Index { blocks: [u8], widths: Widths, pub readonly size: Size }
   where widths.bit_count(size) <= 8 * blocks.size
 
-// Returns none unless the bytes are just long enough for an index of that many positions.
+pub spec fn Index.is_of(self, bytes: [u8], greatest: Int) -> Bool {
+  bytes.size > 0
+    and @blocks == bytes[1..]
+    and @widths.base == width_for(greatest)
+    and @widths.offset == bytes[0]
+}
+
 pub fn Index.open(bytes: [u8], size: Size, greatest: Position) -> Index? {
+  claim never panics
+  claim (result is not none) == is_index(bytes, size, greatest)
+  claim if result is some(index) { index.size == size and index.is_of(bytes, greatest) }
+
   widths = Widths { base: width_of(greatest), offset: try Width.of(try bytes.first()) }
   blocks = bytes[1..]
   if widths.bit_count(size).ceil_div(8) != blocks.size { return none }
@@ -80,6 +117,8 @@ pub fn Index.open(bytes: [u8], size: Size, greatest: Position) -> Index? {
 // If the bytes are damaged, the positions may be out of order or beyond the greatest.
 pub fn Index.position(self, number: Size) -> Int {
   require number < @size
+  claim never panics
+  claim result == position_in_blocks(@blocks, @widths.base, @widths.offset, number)
 
   block_at = (number / block_size) * (@widths.base + block_size * @widths.offset)
   offset_at = block_at + @widths.base + (number % block_size) * @widths.offset

@@ -1,0 +1,76 @@
+// What the packed bytes mean, for the claims in captions.stet. Nothing here is built into a
+// program.
+
+part of captions
+
+pub type Length = lengths.Length
+
+// Whether the bytes have a possible header, and the size and the ends of the index that it implies.
+pub spec fn is_pack(packed: [u8]) -> Bool {
+  if packed.size < header_size or packed[..4] != "PCC1" { return false }
+  count = count_in(packed)
+  bit_count = bit_count_in(packed)
+  count < 1 << 56
+    and longest_in(packed) <= bit_count < 1 << 56
+    and code.is_possible(lengths_in(packed))
+    and index.is_index(index_in(packed), count + 1, bit_count)
+    and boundary_in(packed, 0) == 0
+    and boundary_in(packed, count) == bit_count
+}
+
+// One caption, as a walk of the code one bit at a time finds it, for a buffer of the given size.
+pub spec fn caption_in(packed: [u8], number: Int, buffer_size: Int) -> [u8] fails ReadError {
+  require is_pack(packed)
+
+  if not (0 <= number < count_in(packed)) { fail :no_such_caption }
+  start = boundary_in(packed, number)
+  end = boundary_in(packed, number + 1)
+  if not (start <= end <= bit_count_in(packed)) { fail :out_of_bounds }
+
+  longest = longest_in(packed)
+  walked = walk.walk(lengths_in(packed), coded_in(packed), start, end, min(buffer_size, longest))
+  error = walked.error else return walked.text
+  fail match error {
+    :unknown_code => ReadError.unknown_code
+    :cut_short => ReadError.overrun
+    :output_full => if buffer_size < longest {
+      ReadError.buffer_too_small
+    } else {
+      ReadError.too_long
+    }
+  }
+}
+
+pub spec fn count_in(packed: [u8]) -> Int { packed.be64(4) else 0 }
+pub spec fn longest_in(packed: [u8]) -> Int { packed.be64(12) else 0 }
+pub spec fn bit_count_in(packed: [u8]) -> Int { packed.be64(20) else 0 }
+
+pub spec fn lengths_in(packed: [u8]) -> Lengths {
+  opaque
+
+  claim every symbol in 0..symbol_count { result[symbol] == length_in(packed, symbol) }
+
+  var stored: Lengths = [0; symbol_count]
+  for symbol in 0..symbol_count { stored[symbol] = length_in(packed, symbol) }
+  stored
+}
+
+spec fn length_in(packed: [u8], symbol: Int) -> u8 {
+  byte = packed.get(28 + symbol / 2) else 0
+  if symbol % 2 == 0 { byte / 16 } else { byte % 16 }
+}
+
+// The bit of the coded text at which a caption starts, and the one before it ends.
+pub spec fn boundary_in(packed: [u8], number: Int) -> Int {
+  index.position_in(index_in(packed), bit_count_in(packed), number)
+}
+
+pub spec fn coded_in(packed: [u8]) -> [u8] {
+  packed[min(header_size, packed.size)..index_start(packed)]
+}
+
+spec fn index_in(packed: [u8]) -> [u8] { packed[index_start(packed)..] }
+
+spec fn index_start(packed: [u8]) -> Int {
+  min(header_size + bit_count_in(packed).ceil_div(8), packed.size)
+}

@@ -1,5 +1,9 @@
 // Chooses the best code lengths for a collection's bytes, within a limit.
 
+part proofs/lengths
+
+import ./code
+
 // The longest code, in bits. It's the most that four bits of the header can state.
 pub const max_length = 15
 pub const symbol_count = 256
@@ -11,6 +15,20 @@ pub type Lengths = [Length; symbol_count]
 // How often each byte occurs.
 pub type Counts = [Int; symbol_count]
 
+// A collection has fewer bytes than this, so that its size in bits fits in a field of the index.
+pub const size_limit = 1 << 52
+
+pub spec fn bits_taken(counts: Counts, lengths: Lengths) -> Int {
+  range_list(0, symbol_count).sum(symbol => counts[symbol] * Int(lengths[symbol]))
+}
+
+// Whether every byte that occurs has a code within the limit, and there's room for all the codes.
+// The lengths of any prefix code leave room, which is Kraft's inequality.
+pub spec fn can_encode(lengths: Lengths, counts: Counts, limit: Int) -> Bool {
+  code.all_taken(lengths) <= 32_768
+    and every symbol in 0..symbol_count { counts[symbol] == 0 or 1 <= lengths[symbol] <= limit }
+}
+
 // Returns the lengths of a prefix code that takes the fewest bits for these counts, among those
 // with no code longer than the limit.
 //
@@ -19,45 +37,196 @@ pub type Counts = [Int; symbol_count]
 // n - 1 is the best code for n symbols, and a symbol's length is how many of its coins are in it.
 pub fn best_lengths(counts: Counts, limit: Length = max_length) -> Lengths {
   require limit >= 1, counts.count(count => count > 0) <= 1 << limit
+  require counts.all(count => count >= 0), counts.sum() < size_limit
+  claim never panics
+  claim code.is_possible(result) and can_encode(result, counts, limit)
+  claim every symbol in 0..symbol_count { counts[symbol] > 0 or result[symbol] == 0 }
 
-  var lengths: Lengths = [0; symbol_count]
-  var rarest_first = List.filled_by(symbol_count, symbol => symbol)
-  rarest_first.retain(symbol => counts[symbol] > 0)
-  rarest_first.sort_by(symbol => counts[symbol])
+  // No code within the limit is smaller.
+  claim every other: Lengths {
+    if can_encode(other, counts, limit) { bits_taken(counts, result) <= bits_taken(counts, other) }
+  }
+
+  // Of two bytes that are equally common, the lower never has the shorter code.
+  claim every high in 0..symbol_count {
+    every low in 0..high { counts[low] != counts[high] or result[low] >= result[high] }
+  }
+
+  symbols = rarest_first(counts)
+  proof totals_by_rank(symbols, counts)
 
   // A lone symbol still takes a bit, since a caption's bits are all that say how long it is.
-  if rarest_first.size <= 1 {
-    for symbol in rarest_first { lengths[symbol] = 1 }
-    return lengths
+  by_rank = if symbols.size <= 1 {
+    List.filled(symbols.size, Length(1))
+  } else {
+    coins = symbols.map(symbol => counts[symbol])
+    prove coins == coins_of(symbols, counts)
+    package_merge(coins, limit)
   }
 
-  coins = rarest_first.map(symbol => Item { cost: counts[symbol], is_package: false })
-  var deepest_first: List<List<Item>> = [coins]
-  for depth in 1..limit {
-    deepest_first.push(with_packages(coins, deepest_first[depth - 1]))
+  var lengths: Lengths = [0; symbol_count]
+  for rank, symbol in symbols {
+    invariant every i in 0..rank { lengths[symbols[i]] == by_rank[i] }
+    invariant every other in 0..symbol_count { counts[other] > 0 or lengths[other] == 0 }
+
+    lengths[symbol] = by_rank[rank]
   }
+
+  prove ranked(symbols, lengths) == by_rank
+  proof price_by_rank(symbols, counts, lengths)
+  proof spans_by_rank(symbols, counts, lengths)
+  prove lengths.count(length => length > 0) == symbols.size
+  prove every other: Lengths {
+    if can_encode(other, counts, limit) { bits_taken(counts, lengths) <= bits_taken(counts, other) }
+  } by {
+    price_by_rank(symbols, counts, other)
+    spans_by_rank(symbols, counts, other)
+    prove is_rival(ranked(symbols, other), symbols.size, limit)
+  }
+
+  lengths
+}
+
+fn rarest_first(counts: Counts) -> List<Int> {
+  claim never panics
+  claim is_ranking(result, counts)
+
+  var symbols = List.filled_by(symbol_count, symbol => symbol)
+  prove symbols == range_list(0, symbol_count)
+  symbols.retain(symbol => counts[symbol] > 0)
+  symbols.sort_by(symbol => counts[symbol])
+  symbols
+}
+
+// Returns the best length for each of some counts, which are given lowest first.
+fn package_merge(coins: [Int], limit: Length) -> List<Length> {
+  proved require are_coins(coins), coins.sum() < size_limit, 2 <= coins.size <= 1 << limit
+  claim never panics
+  claim is_rival(result, coins.size, limit) and spans(result) == 32_768
+  claim every j in 0..result.size {
+    every i in 0..j { result[i] >= result[j] }
+  }
+
+  claim every rival: List<Length> {
+    if is_rival(rival, coins.size, limit) { price(coins, result) <= price(coins, rival) }
+  }
+
+  levels = deepest_first(coins, limit)
+  spec least = cost_of(levels[limit - 1], 2 * coins.size - 2)
 
   // Taking a package means taking the two deeper items that it was made from.
-  var wanted = 2 * (coins.size - 1)
-  for items in reverse deepest_first {
-    packages = items[..wanted].count(item => item.is_package)
-    for symbol in rarest_first[..wanted - packages] { lengths[symbol] += 1 }
+  var lengths = List.filled(coins.size, Length(0)), wanted = 2 * (coins.size - 1)
+  proof sum_bounds(lengths, length => span(length), 32_768, 32_768)
+  for level in reverse 0..Int(limit) {
+    spec depth = limit - level
+    spec next = below(levels, level)
+
+    invariant lengths.size == coins.size and 0 <= wanted <= next.size
+    invariant every i in 0..lengths.size {
+      lengths[i] <= depth and (i >= wanted - packages_in(next, wanted) or lengths[i] == depth)
+    }
+
+    invariant every j in 0..lengths.size {
+      every i in 0..j { lengths[i] >= lengths[j] }
+    }
+
+    invariant 2 * spans(lengths) == 65_536 + wanted * span(depth)
+    invariant price(coins, lengths) + cost_of(next, wanted) == least
+
+    if wanted == 0 { continue }
+    proof first_items(levels[level], coins, below(levels, level), wanted)
+    proof if level > 0 {
+      deeper_takes_fewer(levels[level], coins, levels[level - 1], below(levels, level - 1), wanted)
+    }
+
+    packages = levels[level][wanted - 1].packages
+    spec before = lengths
+    lengths[..wanted - packages].fill(limit - u8(level))
+    proof deepens(coins, before, lengths, wanted - packages, limit - level - 1)
+    prove span(limit - level - 1) == 2 * span(limit - level)
     wanted = 2 * packages
+  }
+
+  proof none_is_empty(lengths)
+  prove every rival: List<Length> {
+    if is_rival(rival, coins.size, limit) { least <= price(coins, rival) }
+  } by {
+    no_rival_is_cheaper(levels, coins, rival)
   }
 
   lengths
 }
 
 // One symbol's coin, or a package of two items from the next depth.
-type Item { cost: Int, is_package: Bool }
+type Item {
+  cost: Int,
 
-// Pairs up the deeper items, and merges those packages with the coins, cheapest first.
-fn with_packages(coins: [Item], deeper: [Item]) -> List<Item> {
-  var items = copy coins
-  for pair in 0..deeper.size / 2 {
-    items.push(Item { cost: deeper[2 * pair].cost + deeper[2 * pair + 1].cost, is_package: true })
+  // How many packages its list has, up to and including it.
+  packages: Size,
+}
+
+// Returns the items at each depth.
+fn deepest_first(coins: [Int], limit: Length) -> List<List<Item>> {
+  proved require are_coins(coins), coins.sum() < size_limit, 2 <= coins.size <= 1 << limit
+  claim never panics
+  claim result.size == limit and are_levels(result, coins)
+  claim limit >= 1 and result[limit - 1].size >= 2 * coins.size - 2
+
+  var levels: List<List<Item>> = [with_packages(coins, [])]
+  for level in 1..Int(limit) {
+    invariant levels.size == level and are_levels(levels, coins)
+    invariant 0 < 2 * coins.size - levels[level - 1].size <= 2 << (limit - level)
+    invariant cost_of(levels[level - 1], levels[level - 1].size) <= level * size_limit
+
+    proof unfold is_level(levels[level - 1], coins, below(levels, level - 1))
+    levels.push(with_packages(coins, levels[level - 1]))
   }
 
-  items.sort_by(item => item.cost)
+  levels
+}
+
+// Pairs up the deeper items, and merges those packages with the coins, cheapest first.
+fn with_packages(coins: [Int], deeper: [Item]) -> List<Item> {
+  proved require are_coins(coins), coins.size <= 1 << max_length, is_rising(deeper)
+  proved require cost_of(deeper, deeper.size) <= max_length * size_limit
+  claim never panics
+  claim is_level(result, coins, deeper)
+  claim cost_of(result, result.size) <= coins.sum() + cost_of(deeper, deeper.size)
+
+  var items = List<Item>(), packages: Size = 0
+  items.reserve(coins.size + deeper.size / 2)
+  for at in 0..coins.size + deeper.size / 2 {
+    invariant items.size == at and packages == packages_in(items, at) and is_rising(items)
+    invariant packages <= deeper.size / 2 and 0 <= at - packages <= coins.size
+    invariant at == 0 or at - packages == coins.size or items[at - 1].cost <= coins[at - packages]
+    invariant at == 0
+      or packages == deeper.size / 2
+      or items[at - 1].cost <= package_cost(deeper, packages)
+    invariant every i in 0..at {
+      is_next(items[i], coins, i - packages_in(items, i), deeper, packages_in(items, i))
+    }
+
+    coin = at - packages
+    if packages < deeper.size / 2 {
+      proof package_fits(deeper, packages)
+      cost = deeper[2 * packages].cost + deeper[2 * packages + 1].cost
+
+      // A coin goes before a package of the same cost.
+      if coin == coins.size or cost < coins[coin] {
+        packages += 1
+        items.push(Item { cost, packages })
+        continue
+      }
+    }
+
+    items.push(Item { cost: coins[coin], packages })
+  }
+
+  proof {
+    unfold is_level(items, coins, deeper)
+    first_items(items, coins, deeper, items.size)
+    costs_rise(deeper, 2 * packages, deeper.size)
+  }
+
   items
 }

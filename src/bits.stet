@@ -1,6 +1,6 @@
 // Reads and writes fields of bits. A byte's highest bit comes first, and so does a field's.
 
-part proofs/bits
+part proofs/bits, proofs/writing
 
 // The widest field. With up to 7 earlier bits of its first byte, it fits in one 64-bit word.
 pub const max_width = 56
@@ -60,12 +60,15 @@ pub fn field(bytes: [u8], at: Int, width: Width) -> Size {
 
 // Appends fields to some bytes. It only has to grow if it's given more bits than it expected.
 pub type Writer {
-  bytes: List<u8>,
-  position: Int,    // In bits, from the start of the bytes.
-  recent: u64 = 0,  // The last bits that were written, at the bottom of the word.
+  pub readonly bytes: List<u8>,
+  pub readonly position: Int,  // In bits, from the start of the bytes.
+  recent: u64 = 0,             // The last bits that were written, at the bottom of the word.
 } where position >= 0
+  claim is_stored(@bytes, @position, @recent)
 
 pub fn Writer.new(take bytes: List<u8>, expected_bits: Size) -> Writer {
+  claim result.position == 8 * bytes.size
+
   position = 8 * bytes.size
 
   // Each field is stored as a whole word, so the last needs some bytes to spare.
@@ -77,6 +80,9 @@ pub fn Writer.bit_position(self) -> Int { @position }
 
 pub inline fn Writer.put(edit self, value: u64, width: Width) {
   require value >> width == 0
+  claim never panics
+  claim @position == old @position + width and number_at(@bytes, old @position, width) == value
+  claim same_bits(old @bytes, 0, old @position, @bytes, 0)
 
   at = @position >> 3
   if at > @bytes.size - 8 { @bytes.grow_to(at + 8, 0) }
@@ -84,10 +90,16 @@ pub inline fn Writer.put(edit self, value: u64, width: Width) {
   @recent = (@recent <<% width) | value
   @bytes.store_be64(at, @recent <<% (64 - (@position & 7) - width))
   @position += width
+  proof puts_field(old @bytes, @bytes, old @position, old @recent, value, width)
 }
 
 // Returns the bytes, with the last one padded with zeros.
 pub fn Writer.finish(take self) -> List<u8> {
-  @bytes.truncate(@position.ceil_div(8))
-  take @bytes
+  claim result.size == @position.ceil_div(8) and same_bits(@bytes, 0, @position, result, 0)
+
+  size = @position.ceil_div(8)
+  proof same_bytes(@bytes, 0, size, @bytes[..size], 0)
+  var bytes = take @bytes
+  bytes.truncate(size)
+  bytes
 }

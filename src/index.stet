@@ -6,6 +6,8 @@
 // A block is its first position, in as many bits as the greatest position needs, and then the
 // offset of each of its positions from that one.
 
+part proofs/index
+
 import ./bits { Width }
 
 pub const block_size = 32
@@ -18,46 +20,141 @@ pub type Position = Int where 0 <= it < 1 << bits.max_width
 pub const piece_step = 8 * block_size
 
 // Part of an index, whose offsets are only as wide as it needs itself.
-pub type Piece { blocks: List<u8>, widths: Widths, size: Size }
+pub type Piece {
+  blocks: List<u8>,
+  widths: Widths,
+  pub readonly size: Size,
+
+  // What it was made from, for claims.
+  pub readonly positions: ProofOnly<List<Position>>,
+  pub readonly greatest: ProofOnly<Position>,
+}
+  claim @size == @positions.size and @widths.base == width_for(@greatest)
+  claim fit(@positions, @widths) and are_blocks(@blocks, @widths, @positions)
 
 // The positions are in order, and the greatest is that of the whole index.
 pub fn Piece.new(positions: [Position], greatest: Position) -> Piece {
+  proved require are_in_order(positions, greatest)
+  claim never panics
+  claim result.positions == positions and result.greatest == greatest
+
   var widest: Position = 0
-  for block in positions.chunks(block_size) {
-    widest = max(widest, block[block.size - 1] - block[0])
+  for block in 0..positions.size.ceil_div(block_size) {
+    invariant every n in 0..min(block * block_size, positions.size) {
+      positions[n] - positions[n - n % 32] <= widest
+    }
+
+    first = block * block_size
+    widest = max(widest, positions[min(first + block_size, positions.size) - 1] - positions[first])
   }
 
   widths = Widths { base: width_of(greatest), offset: width_of(widest) }
-  Piece { blocks: blocks_of(positions, widths), widths, size: positions.size }
+  Piece {
+    blocks: blocks_of(positions, widths),
+    widths,
+    size: positions.size,
+    positions: proof_only(positions),
+    greatest: proof_only(greatest),
+  }
 }
 
 fn blocks_of(positions: [Position], widths: Widths) -> List<u8> {
+  proved require fit(positions, widths)
+  claim never panics
+  claim are_blocks(result, widths, positions)
+
   var writer = bits.Writer([], widths.bit_count(positions.size))
-  for block in positions.chunks(block_size) {
-    writer.put(u64(block[0]), widths.base)
-    for position in block { writer.put(u64(position - block[0]), widths.offset) }
+  proof unfold bits_for(0, widths)
+  for number, position in positions {
+    invariant writer.position == bits_for(number, widths)
+    invariant has_positions(writer.bytes, widths, positions[..number])
+    invariant number % 32 == 0
+      or number_at(writer.bytes, block_start(number, widths), widths.base)
+        == positions[number - number % 32]
+    invariant number % 32 == 0 or block_start(number, widths) + widths.base <= writer.position
+
+    spec before = writer.bytes
+    if number % block_size == 0 { writer.put(u64(position), widths.base) }
+    spec with_base = writer.bytes
+    writer.put(u64(position - positions[number - number % block_size]), widths.offset)
+    proof {
+      fields_of(writer.bytes, widths, number)
+      same_positions(before, writer.bytes, widths, positions[..number])
+      bits.same_number(with_base, block_start(number, widths), widths.base, writer.bytes, 0)
+    }
   }
 
-  writer.finish()
+  spec all = writer.bytes
+  blocks = writer.finish()
+  proof same_positions(all, blocks, widths, positions)
+  proof unfold are_blocks(blocks, widths, positions)
+  blocks
+}
+
+pub spec fn positions_of(pieces: [Piece]) -> [Position] {
+  pieces.flat_map(piece => piece.positions)
+}
+
+// Whether the bytes are an index of just these positions.
+pub spec fn holds(bytes: [u8], greatest: Int, positions: [Position]) -> Bool {
+  is_index(bytes, positions.size, greatest)
+    and every n in 0..positions.size { position_in(bytes, greatest, n) == positions[n] }
 }
 
 // Appends the index that the pieces make up.
 pub fn append(take bytes: List<u8>, pieces: [Piece]) -> List<u8> {
   require every k in 0..pieces.size - 1 { pieces[k].size % piece_step == 0 }
+  proved require pieces.size > 0, every piece in pieces { piece.greatest == pieces[0].greatest }
+  claim never panics
+  claim result.size > bytes.size and result[..bytes.size] == bytes
+  claim holds(result[bytes.size..], pieces[0].greatest, positions_of(pieces))
 
   offset = pieces.map(piece => piece.widths.offset).max() else 1
   bytes.push(u8(offset))
-  for piece in pieces {
+  spec (start, widths) = (bytes, Widths { base: pieces[0].widths.base, offset })
+  proof unfold bits_for(0, widths)
+  for k, piece in pieces {
+    invariant bytes.size >= start.size and bytes[..start.size] == start
+    invariant are_blocks(bytes[start.size..], widths, positions_of(pieces[..k]))
+    invariant k == pieces.size or positions_of(pieces[..k]).size % piece_step == 0
+
+    spec before = bytes
     if piece.widths.offset == offset {
       bytes.extend(piece.blocks)
     } else {
-      narrow = Index { blocks: piece.blocks, widths: piece.widths, size: piece.size }
-      positions = List.filled_by(piece.size, number => Position(narrow.position(number)))
-      bytes.append(blocks_of(positions, Widths { ..piece.widths, offset }))
+      bytes.append(piece.widened(offset))
     }
+
+    proof blocks_join(
+      before[start.size..],
+      positions_of(pieces[..k]),
+      bytes[before.size..],
+      piece.positions,
+      widths,
+    )
+    prove bytes[start.size..] == before[start.size..] + bytes[before.size..]
+    prove positions_of(pieces[..k + 1]) == positions_of(pieces[..k]) + piece.positions
   }
 
+  proof unfold are_blocks(bytes[start.size..], widths, positions_of(pieces))
+  proof unfold bits_for(positions_of(pieces).size, widths)
+  prove bytes[start.size - 1..][1..] == bytes[start.size..]
   bytes
+}
+
+// Returns the piece's blocks with wider offsets.
+fn Piece.widened(self, offset: Width) -> List<u8> {
+  proved require offset >= @widths.offset
+  claim never panics
+  claim are_blocks(result, Widths { ..@widths, offset }, @positions)
+
+  proof unfold are_blocks(@blocks, @widths, @positions)
+  proof unfold bits_for(@size, @widths)
+  narrow = Index { blocks: @blocks, widths: @widths, size: @size }
+  positions = List.filled_by(@size, number => Position(narrow.position(number)))
+  prove positions == @positions
+  prove 1 << @widths.offset <= 1 << offset
+  blocks_of(positions, Widths { ..@widths, offset })
 }
 
 // Returns enough bytes of room for appending an index, if no block spans more than `widest`.
@@ -130,4 +227,8 @@ type Widths { base: Width, offset: Width }
 fn Widths.bit_count(self, size: Size) -> Int { size.ceil_div(block_size) * @base + size * @offset }
 
 // No field is empty, so that a few bytes can't claim to hold a vast number of positions.
-fn width_of(greatest: Position) -> Width { max(u64(greatest).bit_width(), 1) }
+fn width_of(greatest: Position) -> Width {
+  claim result == width_for(greatest) and greatest < 1 << result
+
+  max(u64(greatest).bit_width(), 1)
+}

@@ -59,3 +59,10 @@ pub spec fn spells(lengths: Lengths, bytes: [u8], start: Int, end: Int, text: [u
 pub spec fn has_code(lengths: Lengths, bytes: [u8], at: Int, symbol: u8) -> Bool {
   lengths[symbol] > 0 and number_at(bytes, at, lengths[symbol]) == word_of(lengths, symbol)
 }
+
+// How many bits a text's codes take.
+pub spec fn bit_size(lengths: Lengths, text: [u8]) -> Int {
+  claim 0 <= result <= max_length * text.size
+
+  text.sum(byte => Int(lengths[byte]))
+}

@@ -252,3 +252,53 @@ pub proof fn same_walk(
   unfold walk(lengths, a, at, end, room)
   unfold walk(lengths, b, at + further, end + further, room)
 }
+
+pub proof fn same_spelling(
+  lengths: Lengths,
+  a: [u8],
+  start: Int,
+  end: Int,
+  text: [u8],
+  b: [u8],
+  further: Int,
+) {
+  require spells(lengths, a, start, end, text), same_bits(a, start, end, b, further)
+  decreases text.size
+  claim spells(lengths, b, start + further, end + further, text)
+
+  unfold spells(lengths, a, start, end, text)
+  if text.last() is some(last) {
+    same_spelling(lengths, a, start, end - lengths[last], text[..text.size - 1], b, further)
+    bits.same_number(a, end - lengths[last], lengths[last], b, further)
+  }
+
+  unfold spells(lengths, b, start + further, end + further, text)
+}
+
+// If the bits spell a text, they spell each part of it.
+pub proof fn spells_each(
+  lengths: Lengths,
+  bytes: [u8],
+  start: Int,
+  end: Int,
+  first: [u8],
+  second: [u8],
+) {
+  require spells(lengths, bytes, start, end, first + second)
+  decreases second.size
+
+  middle = end - bit_size(lengths, second)
+  claim spells(lengths, bytes, start, middle, first) and spells(lengths, bytes, middle, end, second)
+
+  if second.last() is some(last) {
+    rest = second[..second.size - 1]
+    unfold spells(lengths, bytes, start, end, first + second)
+    prove (first + second)[..first.size + second.size - 1] == first + rest
+    spells_each(lengths, bytes, start, end - lengths[last], first, rest)
+    prove bit_size(lengths, second) == bit_size(lengths, rest) + lengths[last]
+  } else {
+    prove first + second == first
+  }
+
+  unfold spells(lengths, bytes, middle, end, second)
+}

@@ -5,7 +5,7 @@
 
 part proofs/code
 
-import ./lengths { Counts, Length, Lengths, max_length, symbol_count }
+import ./lengths { Counts, Length, Lengths, bits_taken, max_length, size_limit, symbol_count }
 
 // Either the lengths ask for more codes than there are, or they leave some unused.
 pub type ImpossibleLengths = oversubscribed | incomplete
@@ -120,8 +120,19 @@ pub spec fn patterns_taken(length: Length) -> Int {
 
 // Returns how many bits it takes to encode bytes that have these counts.
 pub fn Code.bit_count(self, counts: Counts) -> Size {
+  proved require counts.sum() < size_limit, every count in counts { count >= 0 }
+  claim never panics
+  claim result == bits_taken(counts, @lengths)
+
   var total = 0
-  for symbol, count in counts { total += count * Int(@lengths[symbol]) }
+  for symbol, count in counts {
+    invariant total == range_list(0, symbol).sum(s => counts[s] * Int(@lengths[s]))
+    invariant 0 <= total <= max_length * counts[..symbol].sum()
+
+    prove counts[..symbol].sum() + count <= counts.sum()
+    total += count * Int(@lengths[symbol])
+  }
+
   total
 }
 

@@ -74,3 +74,33 @@ spec fn index_in(packed: [u8]) -> [u8] { packed[index_start(packed)..] }
 spec fn index_start(packed: [u8]) -> Int {
   min(header_size + bit_count_in(packed).ceil_div(8), packed.size)
 }
+
+// Whether a pack is well formed, and each caption is in it for any buffer that's large enough.
+pub spec fn is_pack_of(packed: [u8], captions: [[u8]]) -> Bool {
+  is_pack(packed)
+    and count_in(packed) == captions.size
+    and longest_in(packed) == (captions.map(caption => caption.size).max() else 0)
+    and every number in 0..captions.size {
+      every buffer_size in captions[number].size..=Size.max_items() {
+        caption_in(packed, number, buffer_size) returns text and text == captions[number]
+      }
+    }
+}
+
+// Whether no prefix code within the limit would take fewer bits for a text than these lengths do.
+pub spec fn is_best_for(chosen: Lengths, text: [u8]) -> Bool {
+  every other: Lengths {
+    if code.all_taken(other) <= 32_768 and has_codes(other, text) {
+      bit_size(chosen, text) <= bit_size(other, text)
+    }
+  }
+}
+
+// Whether, of two bytes that are equally common, the lower never has the shorter code.
+pub spec fn breaks_ties(chosen: Lengths, text: [u8]) -> Bool {
+  every high in 0..symbol_count {
+    every low in 0..high {
+      occurrences(text, low) != occurrences(text, high) or chosen[low] >= chosen[high]
+    }
+  }
+}

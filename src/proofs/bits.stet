@@ -154,3 +154,30 @@ pub proof fn same_bytes(a: [u8], start: Int, end: Int, b: [u8], further: Int) {
     unfold bit(b, at + 8 * further)
   }
 }
+
+pub proof fn bits_of_number(a: [u8], b: [u8], at: Int, width: Int) {
+  require number_at(a, at, width) == number_at(b, at, width)
+  decreases max(width, 0)
+  claim same_bits(a, at, at + width, b, 0)
+
+  unfold number_at(a, at, width)
+  unfold number_at(b, at, width)
+  if width > 0 { bits_of_number(a, b, at, width - 1) }
+}
+
+proof fn byte_from_bits(a: u8, b: u8) {
+  require every i in 0..8 { (a >> i) & 1 == (b >> i) & 1 }
+  claim a == b by bits
+}
+
+pub proof fn same_byte(a: [u8], b: [u8], index: Int) {
+  require 0 <= index < min(a.size, b.size), same_bits(a, 8 * index, 8 * index + 8, b, 0)
+  claim a[index] == b[index]
+
+  prove every i in 0..8 { (a[index] >> i) & 1 == (b[index] >> i) & 1 } by {
+    unfold bit(a, 8 * index + 7 - i)
+    unfold bit(b, 8 * index + 7 - i)
+  }
+
+  byte_from_bits(a[index], b[index])
+}

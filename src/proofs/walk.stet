@@ -302,3 +302,17 @@ pub proof fn spells_each(
 
   unfold spells(lengths, bytes, middle, end, second)
 }
+
+// A text has only one spelling.
+pub proof fn sole_spelling(lengths: Lengths, a: [u8], b: [u8], start: Int, end: Int, text: [u8]) {
+  require spells(lengths, a, start, end, text), spells(lengths, b, start, end, text)
+  decreases text.size
+  claim same_bits(a, start, end, b, 0)
+
+  unfold spells(lengths, a, start, end, text)
+  unfold spells(lengths, b, start, end, text)
+  if text.last() is some(last) {
+    sole_spelling(lengths, a, b, start, end - lengths[last], text[..text.size - 1])
+    bits.bits_of_number(a, b, end - lengths[last], lengths[last])
+  }
+}

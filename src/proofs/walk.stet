@@ -156,6 +156,37 @@ pub proof fn walks_whole(
   first_step(lengths, bytes, end, end, room - text.size)
 }
 
+// A walk that reaches the end has found the text that the bits spell.
+pub proof fn finds_spelled(lengths: Lengths, bytes: [u8], at: Int, end: Int, room: Int) {
+  require is_possible(lengths)
+  decreases max(room, 0)
+
+  walked = walk(lengths, bytes, at, end, room)
+  claim if at <= end and walked.error is none { spells(lengths, bytes, at, end, walked.text) }
+
+  first_step(lengths, bytes, at, end, room)
+  if at == end {
+    spells_nothing(lengths, bytes, at, walked.text)
+  } else if at < end
+      and walked.error is none
+      and owner(lengths, number_at(bytes, at, 15)) is some(symbol) {
+    next = at + lengths[symbol]
+    finds_spelled(lengths, bytes, next, end, room - 1)
+    code_is_owned(lengths, bytes, at, symbol)
+    spells_one(lengths, bytes, at, symbol)
+    spells_both(
+      lengths,
+      bytes,
+      at,
+      next,
+      end,
+      [symbol],
+      walk(lengths, bytes, next, end, room - 1).text,
+      walked.text,
+    )
+  }
+}
+
 pub proof fn spells_nothing(lengths: Lengths, bytes: [u8], at: Int, text: [u8]) {
   require text.is_empty()
   claim spells(lengths, bytes, at, at, text)

@@ -13,6 +13,9 @@
 
 pub module
 
+// Every index, shift and sum in this package has to be proved safe, including any added later.
+must not panic
+
 part src/format, src/proofs/packing
 
 import parallel

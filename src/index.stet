@@ -103,7 +103,7 @@ pub spec fn holds(bytes: [u8], greatest: Int, positions: [Position]) -> Bool {
 
 // Appends the index that the pieces make up.
 pub fn append(take bytes: List<u8>, pieces: [Piece]) -> List<u8> {
-  require every k in 0..pieces.size - 1 { pieces[k].size % piece_step == 0 }
+  proved require every k in 0..pieces.size - 1 { pieces[k].size % piece_step == 0 }
   proved require pieces.size > 0, every piece in pieces { piece.greatest == pieces[0].greatest }
   claim never panics
   claim result.size > bytes.size and result[..bytes.size] == bytes
@@ -159,6 +159,8 @@ fn Piece.widened(self, offset: Width) -> List<u8> {
 
 // Returns enough bytes of room for appending an index, if no block spans more than `widest`.
 pub fn room(size: Size, widest: Position, greatest: Position) -> Size {
+  proved require size <= Size.max_items() + 1
+
   widths = Widths { base: width_of(greatest), offset: width_of(widest) }
   1 + widths.bit_count(size).ceil_div(8)
 }

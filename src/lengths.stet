@@ -37,7 +37,7 @@ pub spec fn can_encode(lengths: Lengths, counts: Counts, limit: Int) -> Bool {
 // n - 1 is the best code for n symbols, and a symbol's length is how many of its coins are in it.
 pub fn best_lengths(counts: Counts, limit: Length = max_length) -> Lengths {
   require limit >= 1, counts.count(count => count > 0) <= 1 << limit
-  require counts.all(count => count >= 0), counts.sum() < size_limit
+  proved require are_counts(counts), counts.sum() < size_limit
   claim never panics
   claim code.is_possible(result) and can_encode(result, counts, limit)
   claim every symbol in 0..symbol_count { counts[symbol] > 0 or result[symbol] == 0 }

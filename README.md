@@ -8,6 +8,7 @@ Add it to a program with `stet add PATH/TO/THIS/FOLDER museum/captions`, and the
 import museum/captions
 
 fn main() {
+  // allow(slow-guard): pack adds up the captions' sizes, which takes far less than packing them.
   packed = captions.pack(["A ship's bell, 1782.", "", "A sailor's valentine."])
 
   reader = captions.open(packed)

@@ -96,7 +96,7 @@ fn pack_in_parts(captions: [[u8]], bytes_per_part: Size) -> List<u8> {
   (total, longest) = measure(captions)
   parts = divide(captions, max(total.ceil_div(bytes_per_part), 1))
   proof parts_are_small(parts)
-  part_counts = parallel.map(parts, part => count_bytes(part))
+  part_counts = parallel.filled_by(parts.size, k => count_bytes(parts[k]))
   shared_code = best_code(part_counts, proof_only(parts))
   starts = starts_of(part_counts, shared_code, proof_only(parts))
   bit_count = starts[parts.size]
@@ -152,11 +152,18 @@ fn divide(captions: [[u8]], part_count: Size) -> List<[[u8]]> {
   claim never panics
   claim are_parts(result) and joined(result) == captions
 
-  if captions.is_empty() { return [captions] }
   size = captions.size.ceil_div(part_count).round_up(index.piece_step)
-  prove size % index.piece_step == 0
-  parts = captions.chunks(size).list()
-  prove every k in 0..parts.size - 1 { parts[k].size == size }
+  var parts = List<[[u8]]>(), done = 0
+  while captions.size - done > size {
+    invariant 0 <= done <= captions.size and joined(parts) == captions[..done]
+    invariant every part in parts { part.size == size }
+    decreases captions.size - done
+
+    parts.push(captions[done..done + size])
+    done += size
+  }
+
+  parts.push(captions[done..])
   parts
 }
 

@@ -414,7 +414,7 @@ fn Decoder.decode_plainly(
     invariant done.at <= at <= limit and written <= output.size
     invariant advances(@lengths, bytes, done.at, had, at, output[..written])
     invariant is_untouched(output, old output, written + Int(at < limit))
-    decreases limit - at
+    decreases output.size - written
 
     spec (pass_at, pass_written) = (at, written)
     var window = bits.peek(bytes, at), step: Step = 0
@@ -422,7 +422,7 @@ fn Decoder.decode_plainly(
       invariant pass_at
         <= at
         <= pass_at + first_width * (if step == 0 { max(lookup - 1, 0) } else { lookup })
-      invariant step == 0 or at > pass_at
+      invariant step == 0 or written > pass_written
       invariant pass_written
         <= written
         <= pass_written + 2 * (if step == 0 { max(lookup - 1, 0) } else { lookup })
@@ -480,7 +480,7 @@ fn Decoder.decode_plainly(
     invariant at == loaded_to or (loaded_to - at <= 57 and shows(window, bytes, at, loaded_to - at))
     invariant advances(@lengths, bytes, done.at, had, at, output[..written])
     invariant is_untouched(output, old output, written + Int(at < limit))
-    decreases end - at
+    decreases output.size - written
 
     if loaded_to - at < max_length { (window, loaded_to) = (bits.peek(bytes, at), at + 57) }
     spec has = output[..written]

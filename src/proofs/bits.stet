@@ -40,7 +40,7 @@ proof fn swapped_byte(word: u64, k: Int) {
 }
 
 proof fn padded_load_shows(bytes: [u8], at: Int) {
-  require 0 <= at <= 8 * bytes.size
+  require bytes.size <= Size.max_items(), 0 <= at <= 8 * bytes.size
   claim shows(bytes[at >> 3..].load_le64_padded().swap_bytes() <<% (at & 7), bytes, at, 57)
 
   loaded = bytes[at >> 3..].load_le64_padded()

@@ -20,12 +20,14 @@ fn main() {
 
 | Call | What it does |
 |-|-|
-| `pack(captions)` | Returns the packed bytes. A caption can be any bytes, and its number is its position, from 0. For a list of Texts, pass `texts.map(text => text.bytes)`. A large collection is packed on all cores, in runs of at least 256 captions, and to the same bytes as on one. |
+| `pack(captions)` | Returns the packed bytes. A caption can be any bytes, and its number is its position, from 0. For a list of Texts, pass `texts.map(text => text.bytes)`. A large collection is packed on all cores, in runs of at least 256 captions, and to the same bytes as on one. The captions have to come to fewer than 2^52 bytes. |
 | `open(packed)` | Returns a `Reader`, which borrows the bytes. It fails with an `OpenError` if the header, the code lengths or the pack's size is impossible. |
 | `reader.count`, `reader.longest` | How many captions there are, and the size of a buffer that holds any of them. |
-| `reader.read(number, edit buffer)` | Decodes a caption into the buffer, and returns its size. It fails with a `ReadError` for an unknown number, too small a buffer, or a caption that runs past its bounds or has bits that aren't a code. |
+| `reader.read(number, edit buffer)` | Decodes a caption into the buffer, and returns its size. It fails with a `ReadError` for an unknown number, too small a buffer, or a caption that runs past its bounds or has bits that aren't a code. A read that fails may have written to the buffer. |
 
 There's no checksum, so damage that leaves a caption well formed gives wrong text. demo/main.stet is a tiny audio guide: build it with `stet build demo/main.stet -o tmp/demo`, and run `tmp/demo`.
+
+`stet add`, and your program's first proof or release, each check this package's proofs again. That takes one to three minutes on four cores, and the results are then cached. Running and building don't wait for it.
 
 ## How it works
 - **The code** is the smallest with no word over 15 bits, found by package-merge. Only its lengths are stored, in a header of 156 bytes. The format is at the top of captions.stet.
@@ -38,18 +40,27 @@ There's no checksum, so damage that leaves a caption well formed gives wrong tex
 bench/main.stet packs 100,000 invented captions from 30.1 MB into 17.1 MB, and reads them all back in a shuffled order. On a shared Xeon server, packing takes about 11 ms on four cores or 30 ms on one, and reading takes about 60 ms on one. A third of that is waiting for memory. The file says how to run it, and has some unusual loads too.
 
 ## What's proved
-- Once a pack is open, `read` never panics, hangs or allocates, however damaged the bytes are.
-- `read` reports an unknown number exactly when the number is out of range, and never calls a buffer of `longest` bytes too small. The size that it returns is within the buffer and within `longest`.
-- `read` refuses a caption if the positions found for it are backward or outside the coded text.
-- A set of code lengths is accepted exactly when it's a complete code, a lone one-bit code or no code at all, and `open` refuses a pack with any other.
-- `open` never hangs or allocates, and neither `count` nor `longest` can be more than the pack's size in bits.
+These are proved of the tuned code that runs, with its tables, its four stretches and its parallel parts. The claims are on `pack`, `open` and `read` in captions.stet, and in proved.stet. src/format.stet says what a pack's bytes mean, and src/walk.stet is the bit-by-bit walk.
 
-None of that says that the text is right, or that a good pack is accepted.
+- **Every caption reads back exactly.** What `pack` returns always opens, with the right `count` and `longest`. Each caption then reads as it was given, in any order, into any buffer that it fits in.
+- **The code is the best within the limit.** No other lengths of 1 to 15 bits that leave room for all their codes would make the coded text smaller. Of two bytes that are equally common, the lower never has the shorter code.
+- **A read agrees with the bit-by-bit walk** of the canonical code, on any pack that opens, however damaged. It gives the same text, or fails for the same reason. If it succeeds, it leaves the rest of the buffer alone.
+- **A caption that runs past its bounds is refused.** The codes of any text that a read gives are exactly the bits between that caption's bounds, and those are inside the coded text.
+- **Captions keep apart.** Whatever happens to the other captions' coded bits, the pack still opens and this caption reads the same. That doesn't cover damage to the header or the index.
+- **`open` accepts exactly the well-formed packs.** Those have possible sizes in the header, an index of the right size whose first and last positions are the coded text's ends, and lengths that make a complete code, a lone one-bit code or no code at all. Neither `count` nor `longest` can be more than the pack's size in bits.
+- **`read` reports an unknown number** exactly when it's out of range, and never calls a buffer of `longest` bytes too small.
+- **Nothing panics or hangs.** That holds for `open` and `read` on any bytes, and for `pack` on any collection within its limit. `open` and `read` never allocate.
+
+The proofs take it that memory and stack don't run out, that Stet's standard library does what it claims, and that a parallel loop gives a plain loop's result.
+
+## What's checked at run time
+- `pack` panics if the captions come to 2^52 bytes or more.
 
 ## What's only tested
-- Captions read back exactly and in any order, whatever happens to the other captions' bits.
-- The tables agree with a plain bit-by-bit walk: on every 15-bit pattern of generated and extreme codes, and on whole captions and noise, including where a code runs past a caption's end. So do the four stretches, whether their guesses are right or wrong.
-- A pack has the same bytes as a plain packer's, however it's divided into parts, and four full-size packs are those that the first version wrote.
-- The code is the smallest within the limit, by comparison with a search of every shape of tree.
-- The stored lengths and the index's positions are read as they were written, and the tables fit in 7 KiB.
-- `pack` and `open` don't panic. Their indexes and arithmetic are checked at run time, as is the packer's own code, which has to be possible and to cover every byte.
+- Which `OpenError` a bad pack gets. That it's refused is proved.
+- A pack has the same bytes as a plain packer's, however it's divided into parts. A small one is worked by hand, and four full-size ones are those that the first version wrote.
+- The tables fit in 7 KiB.
+- Packing and reading back 100,000 captions takes under three seconds (test/full_size.stet).
+- A new program can add the package with no warning of a panic or a hang, and release the example above. That's slow/importer.sh, which takes minutes and isn't run by `stet test`. Run it after you change a proof, since an importer's proofs can fail where the package's own pass.
+
+The amounts of stack and the times given above aren't checked by anything.

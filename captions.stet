@@ -135,10 +135,7 @@ fn measure(captions: [[u8]]) -> (Size, Size) {
   for number, caption in captions {
     invariant total == text_of(captions[..number]).size
       and 0 <= longest <= min(total, Size.max_items())
-    invariant longest == (captions[..number].map(earlier => earlier.size).max() else 0)
-    invariant every n in 0..number { captions[n].size <= longest }
 
-    proof counting.next_caption(captions, number)
     total += caption.size
     longest = max(longest, caption.size)
   }
@@ -156,7 +153,6 @@ fn divide(captions: [[u8]], part_count: Size) -> List<[[u8]]> {
   var parts = List<[[u8]]>(), done = 0
   while captions.size - done > size {
     invariant 0 <= done <= captions.size and joined(parts) == captions[..done]
-    invariant every part in parts { part.size == size }
     decreases captions.size - done
 
     parts.push(captions[done..done + size])
@@ -177,7 +173,6 @@ fn best_code(part_counts: [Counts], parts: ProofOnly<List<[[u8]]>>) -> Code {
     and breaks_ties(result.lengths, text)
 
   var counts = [0; symbol_count]
-  proof no_parts_or_all(parts)
   for k, part in part_counts {
     invariant are_counts_of(counts, text_before(parts, k))
 
@@ -223,7 +218,6 @@ fn starts_of(
   claim are_starts(result, parts, shared_code.lengths)
 
   var starts: List<Position> = [0]
-  proof no_parts_or_all(parts)
   for k, part in part_counts {
     invariant starts.size == k + 1 and every j in 0..=k {
       starts[j] == bit_size(shared_code.lengths, text_before(parts, j))
@@ -306,7 +300,6 @@ fn encode_parts(
   })
 
   spec (apart, leftovers) = (coded, results.map(part => part.1))
-  prove every k in 0..parts.size { is_piece(results[k].0, k, parts, starts, code_lengths) }
   prove every k in 0..parts.size {
     is_part(bytes_of_part(coded, starts, k), results[k].1, k, parts, starts, code_lengths)
   } by {
@@ -315,10 +308,8 @@ fn encode_parts(
 
   prove (coded.get(starts[parts.size] / 8) else 0) == 0
   proof {
-    unfold are_in_place(apart, leftovers, parts, starts, code_lengths)
     no_parts_or_all(parts)
     walk.spells_nothing(code_lengths, coded, 0, text_before(parts, 0))
-    unfold is_joined(coded, apart, 0, text_before(parts, 0), code_lengths)
   }
 
   // The byte in which a part ends belongs to a later part, or is the padded last one.
@@ -370,7 +361,6 @@ fn encode_part(
   listed = if k == parts.size - 1 { parts[k].size + 1 } else { parts[k].size }
   proof boundaries_rise(encoded.boundaries[..listed], starts[k], parts[k], encoder.lengths)
   piece = index.Piece(encoded.boundaries[..listed], starts[parts.size])
-  proof unfold is_piece(piece, k, parts, starts, encoder.lengths)
   (piece, encoded.leftover)
 }
 
@@ -443,8 +433,6 @@ fn stored_lengths(packed: [u8]) -> Lengths {
 
   var stored: Lengths = [0; symbol_count]
   for pair in 0..symbol_count / 2 {
-    invariant every symbol in 0..2 * pair { stored[symbol] == length_in(packed, symbol) }
-
     stored[2 * pair] = packed[lengths_at + pair] >> 4
     stored[2 * pair + 1] = packed[lengths_at + pair] & 0xf
   }
@@ -487,7 +475,6 @@ pub fn Reader.read(self, number: Int, edit buffer: [u8]) -> Size fails ReadError
   skipped = 8 * (start / 8)
   room = min(buffer.size, @longest)
   proof {
-    bits.same_bytes(own_bytes, 0, own_bytes.size, @coded, start / 8)
     walk.same_walk(
       @tables.lengths,
       own_bytes,

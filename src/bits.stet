@@ -98,7 +98,6 @@ pub fn Writer.finish(take self) -> List<u8> {
   claim result.size == @position.ceil_div(8) and same_bits(@bytes, 0, @position, result, 0)
 
   size = @position.ceil_div(8)
-  proof same_bytes(@bytes, 0, size, @bytes[..size], 0)
   var bytes = take @bytes
   bytes.truncate(size)
   bytes

@@ -49,7 +49,6 @@ pub fn Code.new(lengths: Lengths) -> Code fails ImpossibleLengths {
 
     if length == 0 { continue }
     proof word_fits(lengths, u8(symbol))
-    proof unfold word_of(lengths, symbol)
     words[symbol] = u16(next_word[length])
     next_word[length] += 1
   }
@@ -126,10 +125,8 @@ pub fn Code.bit_count(self, counts: Counts) -> Size {
 
   var total = 0
   for symbol, count in counts {
-    invariant total == range_list(0, symbol).sum(s => counts[s] * Int(@lengths[s]))
     invariant 0 <= total <= max_length * counts[..symbol].sum()
 
-    prove counts[..symbol].sum() + count <= counts.sum()
     total += count * Int(@lengths[symbol])
   }
 

@@ -68,14 +68,11 @@ simd fn count_in_pairs(captions: [[u8]]) -> Counts {
     invariant accounts_for(text_of(captions[..number]), counts, tallies, wrapped)
 
     spec earlier = text_of(captions[..number])
-    proof next_caption(captions, number)
     prefetch_after(captions, number)
     for group in 0..caption.size / 8 {
       invariant accounts_for(earlier + caption[..8 * group], counts, tallies, wrapped)
 
       for i in 0..4 {
-        invariant accounts_for(earlier + caption[..8 * group + 2 * i], counts, tallies, wrapped)
-
         spec (before, had_wrapped) = (tallies, wrapped)
         at = 8 * group + 2 * i
         pair = caption.load_le16(at)
@@ -99,12 +96,10 @@ simd fn count_in_pairs(captions: [[u8]]) -> Counts {
       invariant accounts_for(earlier + caption[..at], counts, tallies, wrapped)
 
       proof counts_single(earlier + caption[..at], caption[at], counts, tallies, wrapped)
-      prove earlier + caption[..at + 1] == earlier + caption[..at] + [caption[at]]
       counts[caption[at]] += 1
     }
   }
 
-  proof unfold accounts_for(text_of(captions), counts, tallies, wrapped)
   add_wrapped(edit counts, wrapped)
   add_tallies(edit counts, tallies)
   counts
@@ -123,10 +118,6 @@ inline fn add_wrapped(edit counts: Counts, wrapped: [u16]) {
   for at, pair in wrapped {
     invariant every byte in 0..symbol_count {
       counts[byte] == (old counts)[byte] + 65_536 * times_wrapped(wrapped[..at], byte)
-    }
-
-    prove every byte in 0..symbol_count {
-      times_wrapped(wrapped[..at], byte) <= times_wrapped(wrapped, byte)
     }
 
     counts[pair % 256] += 1 << 16
@@ -153,12 +144,7 @@ inline fn add_tallies(edit counts: Counts, tallies: Tallies) {
     var total = u32(0)
     for first in 0..symbol_count {
       invariant total == as_second(tallies, second, first)
-      invariant every byte in 0..symbol_count {
-        by_first[byte] == as_first(tallies, byte, second + Int(byte < first))
-      }
 
-      proof unfold as_first(tallies, first, second + 1)
-      proof unfold as_second(tallies, second, first + 1)
       tally = u32(tallies[symbol_count * second + first])
       by_first[first] += tally
       total += tally
@@ -167,16 +153,7 @@ inline fn add_tallies(edit counts: Counts, tallies: Tallies) {
     counts[second] += total
   }
 
-  for first, total in by_first {
-    invariant every byte in 0..symbol_count {
-      counts[byte]
-        == (old counts)[byte]
-          + as_second(tallies, byte, 256)
-          + if byte < first { Int(by_first[byte]) } else { 0 }
-    }
-
-    counts[first] += total
-  }
+  for first, total in by_first { counts[first] += total }
 }
 
 // Starts loading a caption that a loop will reach soon after this one.

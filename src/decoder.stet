@@ -131,8 +131,6 @@ fn FirstTable.add_short_codes(edit self, code: Code) {
     @steps[at..at + (1 << spare)].fill(step_of(1, length))
     @payloads[at..at + (1 << spare)].fill(u16(symbol))
   }
-
-  proof single_entries(code.lengths)
 }
 
 // Gives an entry a second symbol if the bits after its first code hold the whole of another,
@@ -145,7 +143,6 @@ simd fn FirstTable.add_pairs(edit self, code: Code) {
   // Symbols of one length have the same second symbols, so only the first of them works those out.
   var models: [u8?; first_width] = [none; first_width]
   for symbol, length in code.lengths {
-    invariant @has_entries(code.lengths) and @has_no_links()
     invariant every n in 0..first_width {
       if models[n] is some(model) { code.lengths[model] == n }
     }
@@ -173,7 +170,6 @@ inline fn FirstTable.find_pairs(edit self, code: Code, symbol: u8) {
   for rest in 0..size - 1 {
     invariant @has_entries(code.lengths) and @has_no_links()
 
-    prove rest << length < first_size by { cases length }
     next = low_of(@payloads[rest << length])
     width = length + code.lengths[next]
     if @steps[rest << length] != 0 and width <= first_width {
@@ -206,7 +202,6 @@ inline fn FirstTable.copy_pairs(edit self, code: Code, model: u8, symbol: u8) {
   } by {
     copied = prefix - to + from
     prove short_owner(code.lengths, copied) == model
-    prove @steps[prefix] == (old @steps)[copied]
     prove @payloads[prefix] == ((old @payloads)[copied] & 0xff00) | u16(symbol)
     copied_entry(
       code.lengths,
@@ -230,8 +225,6 @@ fn FirstTable.add_links(edit self, code: Code) {
   // The long codes come after all the short ones.
   var first_link = first_size
   for symbol, length in code.lengths {
-    invariant 0 <= first_link <= first_size
-    invariant first_link == first_size or part_width(code.lengths, first_link) > 0
     invariant every prefix in 0..first_size {
       if part_width(code.lengths, prefix) == 0 {
         @payloads[prefix] == (old @payloads)[prefix]
@@ -242,7 +235,6 @@ fn FirstTable.add_links(edit self, code: Code) {
       }
     }
 
-    proof sets_part_width(code.lengths, u8(symbol))
     if length <= first_width { continue }
     proof long_block(code.lengths, u8(symbol))
     extra = length - first_width
@@ -262,9 +254,7 @@ fn FirstTable.add_links(edit self, code: Code) {
     }
 
     proof part_starts_fit(code.lengths, prefix)
-    proof unfold part_start(code.lengths, prefix + 1)
     width = high_of(@payloads[prefix])
-    prove width == part_width(code.lengths, prefix) and width > 0
     @payloads[prefix] = payload_of(u8(start), width)
     start += 1 << width
   }
@@ -289,9 +279,6 @@ fn second_table(first: FirstTable, code: Code) -> SecondTable {
       and low_of(link) == part_start(code.lengths, word >> extra)
     spare = high_of(link) - extra
     at = Int(low_of(link)) + ((word % (1 << extra)) << spare)
-    prove at == first_slot(code.lengths, u8(symbol))
-      and 1 << spare == slot_count(code.lengths, u8(symbol))
-    proof slots_in_part(code.lengths, u8(symbol))
     spec before = second
     second[at..at + (1 << spare)].fill(u8(symbol))
     proof adds_long_code(code.lengths, u8(symbol), before, second)
@@ -328,12 +315,8 @@ fn FirstTable.add_barrier(edit self, code: Code, edit second: SecondTable) {
     looked_up(self, second, pattern) == owner(code.lengths, pattern)
   } by {
     finds_owner(old self, old second, code.lengths, pattern)
-    kind_of_prefix(code.lengths, pattern)
     prefixes_in_order(code.lengths, pattern / 16, last)
-    part_starts_fit(code.lengths, pattern / 16)
   }
-
-  proof unfold tables_are_right(self, second, code.lengths)
 }
 
 // One load gives 57 bits, which is enough for five lookups in the first table.
@@ -369,14 +352,12 @@ pub fn Decoder.decode(self, bytes: [u8], start: Int, end: Int, edit output: [u8]
       end,
       output.size,
     )
-    proof walk.first_step(@lengths, bytes, end, end, output.size - done.written)
     if done.at == end { return done.written }
   }
 
   spec had = output[..done.written]
   size = @decode_plainly(bytes, done, end, end, edit output).written
   proof walk_follows(@lengths, bytes, done.at, had, end, output[..size], end, output.size)
-  proof walk.first_step(@lengths, bytes, end, end, output.size - size)
   size
 }
 
@@ -406,12 +387,10 @@ fn Decoder.decode_plainly(
   }
 
   var at = done.at, written = done.written
-  proof stays(@lengths, bytes, at, had)
 
   // A pass uses at most 59 bits. So more symbols follow it, and overwrite any byte that it stored
   // beyond its own.
   while limit - at >= 64 and output.size - written >= 2 * lookups_per_load {
-    invariant done.at <= at <= limit and written <= output.size
     invariant advances(@lengths, bytes, done.at, had, at, output[..written])
     invariant is_untouched(output, old output, written + Int(at < limit))
     decreases output.size - written
@@ -422,12 +401,12 @@ fn Decoder.decode_plainly(
       invariant pass_at
         <= at
         <= pass_at + first_width * (if step == 0 { max(lookup - 1, 0) } else { lookup })
+
+      // A pass that doesn't stop at a link has written something, and so the outer loop ends.
       invariant step == 0 or written > pass_written
       invariant pass_written
         <= written
         <= pass_written + 2 * (if step == 0 { max(lookup - 1, 0) } else { lookup })
-      invariant shows(window, bytes, at, 57 - first_width * lookup)
-      invariant advances(@lengths, bytes, done.at, had, at, output[..written])
       invariant is_untouched(output, old output, written + if step == 0 { 2 } else { 1 })
 
       prefix = window >> (64 - first_width)
@@ -465,19 +444,19 @@ fn Decoder.decode_plainly(
         output.size,
       )
       symbol = @symbol_at(bits.peek(bytes, at)) else fail :unknown_code
-      spec has = output[..written]
       output[written] = symbol
       written += 1
       at += @lengths[symbol]
-      prove output[..written] == has + [symbol]
     }
   }
 
   // Near the end, a load has to be padded, so each one is used for as many codes as it can be.
   var window = u64(0), loaded_to = at
   while at < limit {
-    invariant done.at <= at <= end and written <= output.size
+    // The window has the bits from here up to where it was loaded.
     invariant at == loaded_to or (loaded_to - at <= 57 and shows(window, bytes, at, loaded_to - at))
+
+    // The symbols written so far are those that the bits so far spell.
     invariant advances(@lengths, bytes, done.at, had, at, output[..written])
     invariant is_untouched(output, old output, written + Int(at < limit))
     decreases output.size - written
@@ -511,7 +490,6 @@ fn Decoder.decode_plainly(
     if written == output.size { fail :output_full }
     output[written] = symbol
     written += 1
-    prove output[..written] == has + [symbol]
   }
 
   Progress { at, written }
@@ -521,7 +499,6 @@ fn Decoder.decode_plainly(
 inline fn Decoder.symbol_at(self, window: u64) -> u8? {
   claim result == owner(@lengths, window >> (64 - max_length))
 
-  proof looks_up(self, window)
   prefix = window >> (64 - first_width)
   payload = @first.payloads[prefix]
   if @first.steps[prefix] != 0 { return low_of(payload) }

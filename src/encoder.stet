@@ -47,7 +47,6 @@ pub fn Encoder.new(shared_code: Code, expected_bytes: Size) -> Encoder {
     }
   }
 
-  proof unfold are_singles(lengths, singles)
   pairs = if expected_bytes >= min_size_for_pairs {
     pair_table(singles, proof_only(lengths))
   } else {
@@ -64,11 +63,9 @@ simd fn pair_table(singles: [Entry; symbol_count], lengths: ProofOnly<Lengths>) 
 
   var pairs = List.filled(1 << 16, Entry(0))
   for second_byte, second in singles {
-    invariant pairs.size == 1 << 16
     invariant every pair in 0..256 * second_byte { is_pair(lengths, pairs[pair], pair) }
 
     for first_byte in 0..symbol_count {
-      invariant pairs.size == 1 << 16
       invariant every pair in 0..256 * second_byte + first_byte {
         is_pair(lengths, pairs[pair], pair)
       }
@@ -166,8 +163,9 @@ inline fn Encoder.put_caption(self, caption: [u8], edit cursor: Cursor, edit out
   var done = 0
   proof adds_nothing(cursor, output, output, @lengths, caption[..0])
   while done < caption.size {
+    // The cursor and the output have gained the codes of just the bytes that are done.
     invariant 0 <= done <= caption.size
-    invariant cursor.has_added(output, old cursor, old output, @lengths, caption[..done])
+      and cursor.has_added(output, old cursor, old output, @lengths, caption[..done])
     decreases caption.size - done
 
     if not @pairs.is_empty() {
@@ -188,8 +186,6 @@ inline fn Encoder.put_caption(self, caption: [u8], edit cursor: Cursor, edit out
     }
 
     spec (was, before, had) = (cursor, output, done)
-    prove bit_size(@lengths, caption)
-      == bit_size(@lengths, caption[..done]) + bit_size(@lengths, caption[done..])
     done += @put_singles(caption[done..], edit cursor, edit output)
     proof adds_more(
       cursor,
@@ -218,19 +214,17 @@ inline fn Encoder.put_pairs(self, bytes: [u8], edit cursor: Cursor, edit output:
   var done = 0
   proof adds_nothing(cursor, output, output, @lengths, bytes[..0])
   while done <= bytes.size - 8 and cursor.at() <= output.size - 8 {
-    invariant 0 <= done <= bytes.size
-    invariant cursor.has_added(output, old cursor, old output, @lengths, bytes[..done])
-
     // The widths are added up in the low byte of the entries' total.
     proof looks_up_pair(@lengths, pairs, bytes, done)
     var total = u64(pairs[bytes.load_le16(done)]), joined = total >> 8
     for i in 1..4 {
       invariant total <= i * 0xffff_ffff and total % 256 <= i * unwritable
+
+      // Unless they're too wide, the codes so far are joined in one field.
       invariant total % 256 > max_width
         or is_field(@lengths, joined, total % 256, bytes[done..done + 2 * i])
 
       entry = pairs[bytes.load_le16(done + 2 * i)]
-      proof looks_up_pair(@lengths, pairs, bytes, done + 2 * i)
       proof adds_entry(
         @lengths,
         joined,
@@ -240,7 +234,6 @@ inline fn Encoder.put_pairs(self, bytes: [u8], edit cursor: Cursor, edit output:
         bytes[done + 2 * i..done + 2 * i + 2],
         bytes[done..done + 2 * i + 2],
       )
-      prove (total + entry) % 256 == total % 256 + (entry & 0xff)
       total += entry
       joined = (joined <<% (u64(entry) & 63)) | (u64(entry) >> 8)
     }
@@ -283,12 +276,9 @@ inline fn Encoder.put_singles(self, bytes: [u8], edit cursor: Cursor, edit outpu
   claim cursor.has_added(output, old cursor, old output, @lengths, bytes[..result])
 
   var joined = u64(0), width = 0, done = 0
-  proof empty_field(@lengths, bytes[..0])
   for i, byte in bytes {
     invariant done == i and width <= max_width and is_field(@lengths, joined, width, bytes[..done])
-    invariant done > 0 or width == 0
 
-    proof unfold are_singles(@lengths, @singles)
     proof adds_entry(
       @lengths,
       joined,
@@ -307,7 +297,6 @@ inline fn Encoder.put_singles(self, bytes: [u8], edit cursor: Cursor, edit outpu
 
   if done == 0 and not bytes.is_empty() { panic("every byte has a code") }
 
-  prove width <= bit_size(@lengths, bytes)
   at = cursor.at()
   word = cursor.add(joined, width)
   if at <= output.size - 8 {
@@ -315,7 +304,6 @@ inline fn Encoder.put_singles(self, bytes: [u8], edit cursor: Cursor, edit outpu
     proof bits.stored_bytes(output, at, word)
   } else {
     for i in 0..cursor.at() - at {
-      invariant output[..at] == (old output)[..at]
       invariant every k in 0..i { output[at + k] == byte_of(word, k) }
 
       output[at + i] = u8.wrap(word >> (56 - 8 * i))

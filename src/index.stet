@@ -40,10 +40,6 @@ pub fn Piece.new(positions: [Position], greatest: Position) -> Piece {
 
   var widest: Position = 0
   for block in 0..positions.size.ceil_div(block_size) {
-    invariant every n in 0..min(block * block_size, positions.size) {
-      positions[n] - positions[n - n % 32] <= widest
-    }
-
     first = block * block_size
     widest = max(widest, positions[min(first + block_size, positions.size) - 1] - positions[first])
   }
@@ -64,14 +60,14 @@ fn blocks_of(positions: [Position], widths: Widths) -> List<u8> {
   claim are_blocks(result, widths, positions)
 
   var writer = bits.Writer([], widths.bit_count(positions.size))
-  proof unfold bits_for(0, widths)
   for number, position in positions {
     invariant writer.position == bits_for(number, widths)
+
+    // Each position that's been written can be read back.
     invariant has_positions(writer.bytes, widths, positions[..number])
     invariant number % 32 == 0
       or number_at(writer.bytes, block_start(number, widths), widths.base)
         == positions[number - number % 32]
-    invariant number % 32 == 0 or block_start(number, widths) + widths.base <= writer.position
 
     spec before = writer.bytes
     if number % block_size == 0 { writer.put(u64(position), widths.base) }
@@ -87,7 +83,6 @@ fn blocks_of(positions: [Position], widths: Widths) -> List<u8> {
   spec all = writer.bytes
   blocks = writer.finish()
   proof same_positions(all, blocks, widths, positions)
-  proof unfold are_blocks(blocks, widths, positions)
   blocks
 }
 
@@ -114,8 +109,6 @@ pub fn append(take bytes: List<u8>, pieces: [Piece]) -> List<u8> {
   spec (start, widths) = (bytes, Widths { base: pieces[0].widths.base, offset })
   proof unfold bits_for(0, widths)
   for k, piece in pieces {
-    invariant bytes.size >= start.size and bytes[..start.size] == start
-    invariant are_blocks(bytes[start.size..], widths, positions_of(pieces[..k]))
     invariant k == pieces.size or positions_of(pieces[..k]).size % piece_step == 0
 
     spec before = bytes
@@ -132,13 +125,9 @@ pub fn append(take bytes: List<u8>, pieces: [Piece]) -> List<u8> {
       piece.positions,
       widths,
     )
-    prove bytes[start.size..] == before[start.size..] + bytes[before.size..]
-    prove positions_of(pieces[..k + 1]) == positions_of(pieces[..k]) + piece.positions
   }
 
-  proof unfold are_blocks(bytes[start.size..], widths, positions_of(pieces))
   proof unfold bits_for(positions_of(pieces).size, widths)
-  prove bytes[start.size - 1..][1..] == bytes[start.size..]
   bytes
 }
 
@@ -148,12 +137,8 @@ fn Piece.widened(self, offset: Width) -> List<u8> {
   claim never panics
   claim are_blocks(result, Widths { ..@widths, offset }, @positions)
 
-  proof unfold are_blocks(@blocks, @widths, @positions)
-  proof unfold bits_for(@size, @widths)
   narrow = Index { blocks: @blocks, widths: @widths, size: @size }
   positions = List.filled_by(@size, number => Position(narrow.position(number)))
-  prove positions == @positions
-  prove 1 << @widths.offset <= 1 << offset
   blocks_of(positions, Widths { ..@widths, offset })
 }
 

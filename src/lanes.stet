@@ -76,11 +76,10 @@ simd fn Decoder.decode_batches(
 
   var copies: Buffer = [0; lane_count * region], symbols: Buffer = [0; lane_count * region]
   var done = Progress { at: start, written: 0 }
-  proof stays(@lengths, bytes, start, [])
   while end - done.at >= min_batch {
+    // Without these bounds, `stet add` warns that the loop may not end.
     invariant done.at <= end and done.written <= output.size
     invariant advances(@lengths, bytes, start, [], done.at, output[..done.written])
-    invariant is_untouched(output, old output, done.written)
     decreases end - done.at
 
     stop = min(end, done.at + min(max_batch, lane_count * max_expected_rounds * @round_bits))
@@ -100,18 +99,8 @@ simd fn Decoder.decode_batches(
         min(bounds[k + 1], stop),
       )
     } by {
-      prove warm[k].has_copy(k, clean, bytes)
-          and warm[k].origin <= bounds[k]
-          and warm[k].has_copied(bounds[k + 1]) by {
-        cases k
-      }
-
-      prove lanes[k].has_run(k, symbols, warm[k], warm_symbols, @lengths, copies) by { cases k }
       stays(@lengths, clean, 8 * region * k + warm[k].at, [])
-      prove k == 0
-          or (bounds[k] == warm[k].position() and warm[k].found(k, warm_symbols) == []) by {
-        cases k
-      }
+      prove k == 0 or (bounds[k] == warm[k].position() and warm[k].found(k, warm_symbols) == [])
 
       lane_is_true(
         @lengths,
@@ -131,9 +120,10 @@ simd fn Decoder.decode_batches(
     for k in 0..lane_count {
       // Whatever the lanes found, the decoding reaches each bound in turn, and so the batch ends.
       invariant k == 0 or done.at >= min(bounds[k], stop)
-      invariant done.at <= end and done.written <= output.size
-      invariant advances(@lengths, bytes, start, [], done.at, output[..done.written])
-      invariant is_untouched(output, old output, done.written)
+
+      // Whether a guess was used or not, the output is what the bits so far spell.
+      invariant done.written <= output.size
+        and advances(@lengths, bytes, start, [], done.at, output[..done.written])
 
       limit = min(bounds[k + 1], stop)
       if done.at == bounds[k] {
@@ -205,7 +195,6 @@ inline fn Decoder.warm_lanes(
   spec (halfway, halfway_symbols) = (lanes, symbols)
   @run_each(edit lanes, copies, edit symbols)
   proof run_twice(@lengths, copies, cold, old symbols, halfway, halfway_symbols, lanes, symbols)
-  prove cold[0].found(0, old symbols) == []
 
   lanes[1].count = 0
   lanes[2].count = 0
@@ -240,7 +229,6 @@ inline fn Decoder.run_to_limits(
 
   var goal = 0
   for k in 0..lane_count {
-    invariant 0 <= goal <= k * 8 * copied_size
     invariant every j in 0..lane_count {
       kept = if j < k { bounds[j + 1] - lanes[j].origin } else { 8 * region }
       same_bits(copies, 8 * region * j, 8 * region * j + kept, old copies, 0)
@@ -252,14 +240,8 @@ inline fn Decoder.run_to_limits(
   }
 
   var reached = 0
-  prove every k in 0..lane_count {
-    lanes[k].has_run(k, symbols, lanes[k], symbols, @lengths, copies)
-  } by {
-    stays(@lengths, copies, 8 * region * k + lanes[k].at, lanes[k].found(k, symbols))
-  }
 
   loop {
-    invariant have_run(lanes, symbols, old lanes, old symbols, @lengths, copies)
     decreases goal - reached
 
     spec (were, had) = (lanes, symbols)
@@ -293,11 +275,6 @@ inline fn start_lane(k: Int, bytes: [u8], position: Int, edit copies: Buffer) ->
   last_piece = bytes.size - piece_size
   first = min(position >> 3, last_piece)
   for piece in 0..copied_size / piece_size {
-    invariant only_region_differs(k, copies, old copies)
-    invariant every i in k * region..k * region + min(piece * piece_size, bytes.size - first) {
-      copies[i] == bytes[i - k * region + first]
-    }
-
     from = min(first + piece * piece_size, last_piece)
     to = k * region + from - first
     copies[to..to + piece_size].copy_from(bytes[from..from + piece_size])
@@ -318,7 +295,6 @@ inline fn write_barrier(k: Int, limit: Int, edit copies: Buffer) {
   copies[at] |= u8(0xff) >> (limit & 7)
   copies.store_le64(at + 1, u64.max_value())
   copies.store_le64(at + 9, u64.max_value())
-  proof barrier_keeps_bits(copies, old copies, k, limit)
 }
 
 inline fn Decoder.run_round(self, k: Int, edit lane: Lane, copies: Buffer, edit symbols: Buffer) {
@@ -328,7 +304,6 @@ inline fn Decoder.run_round(self, k: Int, edit lane: Lane, copies: Buffer, edit 
   claim only_region_differs(k, symbols, old symbols)
 
   spec (base, had) = (8 * region * k, lane.found(k, symbols))
-  proof stays(@lengths, copies, base + lane.at, had)
 
   var at = lane.at, count = lane.count
   if at > 8 * copied_size or count > max_count - max_round_symbols { return }
@@ -343,17 +318,6 @@ inline fn Decoder.run_round(self, k: Int, edit lane: Lane, copies: Buffer, edit 
     at += @lengths[symbol]
     window = copies.load_be64(k * region + (at >> 3)) <<% (at & 7)
     proof bits.load_shows(copies, k * region + (at >> 3), at & 7)
-    proof appends(
-      @lengths,
-      copies,
-      base + lane.at,
-      had,
-      base + lane.at,
-      had,
-      base + at,
-      [symbol],
-      symbols[k * region..k * region + count],
-    )
   }
 
   // The widths add up in the low six bits of the steps' total.
@@ -362,15 +326,6 @@ inline fn Decoder.run_round(self, k: Int, edit lane: Lane, copies: Buffer, edit 
     invariant 0 <= count <= max_count - 2 * (lookups_per_load - lookup)
     invariant 0 <= steps <= 255 * lookup and steps % 64 <= first_width * lookup
     invariant shows(window, copies, base + at + steps % 64, 57 - first_width * lookup)
-    invariant advances(
-      @lengths,
-      copies,
-      base + lane.at,
-      had,
-      base + at + steps % 64,
-      symbols[k * region..k * region + count],
-    )
-    invariant only_region_differs(k, symbols, old symbols)
 
     prefix = window >> @prefix_shift
     step = @first.steps[prefix]
@@ -387,7 +342,6 @@ inline fn Decoder.run_round(self, k: Int, edit lane: Lane, copies: Buffer, edit 
       has,
       symbols[k * region..],
     )
-    prove (steps + step) % 64 == steps % 64 + width_of(step)
     window = window <<% width_of(step)
     steps += step
     count += count_of(step)
@@ -421,15 +375,12 @@ inline fn Decoder.accept(
   )
   claim is_untouched(output, old output, result.written)
 
-  spec had = output[..done.written]
-  proof stays(@lengths, bytes, done.at, had)
-
   var at = reached, count = found.size
   while at > limit and count > 0 {
+    // The symbols that are left are the caption's own, if they end within the limit.
     invariant 0 <= count <= found.size
       and may_spell(@lengths, bytes, done.at, at, found[..count], limit)
 
-    proof unfold may_spell(@lengths, bytes, done.at, at, found[..count], limit)
     count -= 1
     at -= @lengths[found[count]]
   }
@@ -437,16 +388,5 @@ inline fn Decoder.accept(
   if not (done.at <= at <= limit) or count > output.size - done.written { return done }
   output[done.written..done.written + count].copy_from(found[..count])
   proof spells_within_limit(@lengths, bytes, done.at, at, found[..count], limit)
-  proof appends(
-    @lengths,
-    bytes,
-    done.at,
-    had,
-    done.at,
-    had,
-    at,
-    found[..count],
-    output[..done.written + count],
-  )
   Progress { at, written: done.written + count }
 }

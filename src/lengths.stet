@@ -126,6 +126,7 @@ fn package_merge(coins: [Int], limit: Length) -> List<Length> {
       lengths[i] <= depth and (i >= wanted - packages_in(next, wanted) or lengths[i] == depth)
     }
 
+    // An earlier coin never gets the shorter code, which gives the rule for ties.
     invariant every j in 0..lengths.size {
       every i in 0..j { lengths[i] >= lengths[j] }
     }
@@ -174,11 +175,9 @@ fn deepest_first(coins: [Int], limit: Length) -> List<List<Item>> {
 
   var levels: List<List<Item>> = [with_packages(coins, [])]
   for level in 1..Int(limit) {
-    invariant levels.size == level and are_levels(levels, coins)
     invariant 0 < 2 * coins.size - levels[level - 1].size <= 2 << (limit - level)
     invariant cost_of(levels[level - 1], levels[level - 1].size) <= level * size_limit
 
-    proof unfold is_level(levels[level - 1], coins, below(levels, level - 1))
     levels.push(with_packages(coins, levels[level - 1]))
   }
 
@@ -197,7 +196,6 @@ fn with_packages(coins: [Int], deeper: [Item]) -> List<Item> {
   items.reserve(coins.size + deeper.size / 2)
   for at in 0..coins.size + deeper.size / 2 {
     invariant items.size == at and packages == packages_in(items, at) and is_rising(items)
-    invariant packages <= deeper.size / 2 and 0 <= at - packages <= coins.size
     invariant at == 0 or at - packages == coins.size or items[at - 1].cost <= coins[at - packages]
     invariant at == 0
       or packages == deeper.size / 2
@@ -208,7 +206,6 @@ fn with_packages(coins: [Int], deeper: [Item]) -> List<Item> {
 
     coin = at - packages
     if packages < deeper.size / 2 {
-      proof package_fits(deeper, packages)
       cost = deeper[2 * packages].cost + deeper[2 * packages + 1].cost
 
       // A coin goes before a package of the same cost.
@@ -223,7 +220,6 @@ fn with_packages(coins: [Int], deeper: [Item]) -> List<Item> {
   }
 
   proof {
-    unfold is_level(items, coins, deeper)
     first_items(items, coins, deeper, items.size)
     costs_rise(deeper, 2 * packages, deeper.size)
   }

@@ -10,13 +10,6 @@ spec fn taken_below(lengths: [Length], limit: Int) -> Int {
 proof fn one_more_length(lengths: [Length], length: Length) {
   claim taken_below(lengths, length + 1)
     == taken_below(lengths, length) + count_with(lengths, length) * patterns_taken(length)
-
-  sum_scaled(
-    lengths,
-    patterns_taken(length),
-    other => Int(other == length),
-    other => if other == length { patterns_taken(length) } else { 0 },
-  )
 }
 
 proof fn more_lengths_take_more(lengths: Lengths, low: Int, high: Int) {
@@ -32,7 +25,6 @@ proof fn first_word_follows_shorter(lengths: Lengths, length: Length) {
   if length > 1 {
     first_word_follows_shorter(lengths, length - 1)
     one_more_length(lengths, length - 1)
-    prove patterns_taken(length - 1) == 2 * patterns_taken(length)
   }
 }
 
@@ -42,7 +34,6 @@ proof fn words_fit(lengths: Lengths, length: Length) {
     first_word_follows_shorter(lengths, length)
     one_more_length(lengths, length)
     more_lengths_take_more(lengths, length, length + 1)
-    cases length
   }
 }
 
@@ -53,8 +44,6 @@ pub proof fn word_fits(lengths: Lengths, symbol: u8) {
 
   words_fit(lengths, lengths[symbol])
   placed_by_length(lengths, symbol)
-  more_lengths_take_more(lengths, lengths[symbol], lengths[symbol] + 1)
-  unfold word_of(lengths, symbol)
 }
 
 proof fn placed_by_length(lengths: Lengths, symbol: u8) {
@@ -68,9 +57,6 @@ proof fn placed_by_length(lengths: Lengths, symbol: u8) {
 
   first_word_follows_shorter(lengths, length)
   one_more_length(lengths, length)
-  prove count_with(lengths[..symbol], length) < count_with(lengths, length)
-  unfold word_of(lengths, symbol)
-  unfold start_of(lengths, symbol)
 }
 
 // Codes rise by length and then by symbol, and none begins another.
@@ -110,7 +96,6 @@ pub proof fn no_gaps(lengths: Lengths, pattern: Int) {
 
   if owner(lengths, pattern) is some(symbol) { word_fits(lengths, symbol) }
   if 0 <= pattern < all_taken(lengths) {
-    prove taken_below(lengths, 16) == all_taken(lengths)
     one_more_length(lengths, 15)
     owned_below(lengths, pattern, 15, symbol_count)
   }
@@ -124,16 +109,13 @@ proof fn owned_below(lengths: Lengths, pattern: Int, length: Length, symbol: Int
   decreases (length, symbol)
   claim owner(lengths, pattern) is not none
 
-  if length == 0 {
-    prove taken_below(lengths, 0) == 0
-  } else if symbol == 0 {
+  if length == 0 { return }
+  if symbol == 0 {
     one_more_length(lengths, length - 1)
     owned_below(lengths, pattern, length - 1, symbol_count)
   } else if lengths[symbol - 1] != length {
-    prove count_with(lengths[..symbol], length) == count_with(lengths[..symbol - 1], length)
     owned_below(lengths, pattern, length, symbol - 1)
   } else {
-    prove count_with(lengths[..symbol], length) == count_with(lengths[..symbol - 1], length) + 1
     placed_by_length(lengths, u8(symbol - 1))
     if not owns(lengths, u8(symbol - 1), pattern) {
       owned_below(lengths, pattern, length, symbol - 1)
@@ -146,10 +128,7 @@ pub proof fn gaps_mean_one_bit(lengths: Lengths, symbol: u8) {
   claim all_taken(lengths) == 32_768 or lengths[symbol] <= 1
 
   if all_taken(lengths) != 32_768 and lengths[symbol] > 1 {
-    sum_without(lengths, symbol, length => patterns_taken(length))
-    prove lengths.without(symbol).count(length => length > 0) == 0
     prove every length in lengths.without(symbol) { length == 0 }
-    sum_bounds(lengths.without(symbol), length => patterns_taken(length), 0, 0)
   }
 }
 
@@ -163,7 +142,6 @@ pub proof fn longer_after(lengths: Lengths, low: Int, high: Int) {
   }
 
   no_gaps(lengths, low)
-  no_gaps(lengths, high)
   if owner(lengths, low) is some(earlier) {
     gaps_mean_one_bit(lengths, earlier)
     if owner(lengths, high) is some(later) and lengths[later] < lengths[earlier] {

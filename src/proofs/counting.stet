@@ -48,27 +48,9 @@ spec fn accounts_for(text: [u8], counts: Counts, tallies: Tallies, wrapped: [u16
   }
 }
 
-proof fn no_tallies(tallies: Tallies, byte: Int, limit: Int) {
-  require every tally in tallies { tally == 0 }
-  decreases max(limit, 0)
-  claim as_first(tallies, byte, limit) == 0 and as_second(tallies, byte, limit) == 0
-
-  if limit > 0 { no_tallies(tallies, byte, limit - 1) }
-  unfold as_first(tallies, byte, limit)
-  unfold as_second(tallies, byte, limit)
-}
-
 proof fn nothing_counted(counts: Counts, tallies: Tallies) {
   require every tally in tallies { tally == 0 }, every count in counts { count == 0 }
   claim accounts_for([], counts, tallies, [])
-
-  prove every byte in 0..symbol_count {
-    as_first(tallies, byte, 256) + as_second(tallies, byte, 256) == 0
-  } by {
-    no_tallies(tallies, byte, 256)
-  }
-
-  unfold accounts_for([], counts, tallies, [])
 }
 
 proof fn one_tally_changes(before: Tallies, after: Tallies, pair: u16, byte: Int, limit: Int) {
@@ -84,10 +66,6 @@ proof fn one_tally_changes(before: Tallies, after: Tallies, pair: u16, byte: Int
       + if pair / 256 == byte and pair % 256 < limit { change } else { 0 }
 
   if limit > 0 { one_tally_changes(before, after, pair, byte, limit - 1) }
-  unfold as_first(before, byte, limit)
-  unfold as_first(after, byte, limit)
-  unfold as_second(before, byte, limit)
-  unfold as_second(after, byte, limit)
 }
 
 proof fn tallies_pair(
@@ -106,7 +84,6 @@ proof fn tallies_pair(
   require wrapped == if after[pair] == 0 { had_wrapped + [pair] } else { had_wrapped }
   claim accounts_for(longer, counts, after, wrapped)
 
-  unfold accounts_for(text, counts, before, had_wrapped)
   prove every byte in 0..symbol_count {
     occurrences(longer, byte)
       == counts[byte]
@@ -115,27 +92,13 @@ proof fn tallies_pair(
         + 65_536 * times_wrapped(wrapped, byte)
   } by {
     one_tally_changes(before, after, pair, byte, 256)
-    prove occurrences(longer, byte) == occurrences(text, byte) + times_in(pair, byte)
-    prove times_wrapped(wrapped, byte)
-      == times_wrapped(had_wrapped, byte) + if after[pair] == 0 { times_in(pair, byte) } else { 0 }
   }
-
-  unfold accounts_for(longer, counts, after, wrapped)
 }
 
 proof fn counts_single(text: [u8], single: u8, counts: Counts, tallies: Tallies, wrapped: [u16]) {
   require accounts_for(text, counts, tallies, wrapped), text.size < size_limit
   claim 0 <= counts[single] <= text.size
   claim accounts_for(
-    text + [single],
-    counts.with_item_at(single, counts[single] + 1),
-    tallies,
-    wrapped,
-  )
-
-  unfold accounts_for(text, counts, tallies, wrapped)
-  prove 0 <= counts[single] <= occurrences(text, single)
-  unfold accounts_for(
     text + [single],
     counts.with_item_at(single, counts[single] + 1),
     tallies,

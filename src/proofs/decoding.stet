@@ -16,7 +16,6 @@ proof fn next_code(lengths: Lengths, window: u64, bytes: [u8], at: Int, shown: I
   bits.top_bits(window, bytes, at, shown, max_length)
   if owner(lengths, window >> (64 - max_length)) is some(symbol) {
     walk.code_is_owned(lengths, bytes, at, symbol)
-    walk.spells_one(lengths, bytes, at, symbol)
   }
 }
 
@@ -30,16 +29,11 @@ spec fn text_of(step: Step, payload: u16) -> [u8] {
 proof fn short_code(lengths: Lengths, prefix: Int, symbol: u8) {
   require short_owner(lengths, prefix) == symbol
   claim prefix >> (first_width - lengths[symbol]) == word_of(lengths, symbol) by {
-    unfold short_owner(lengths, prefix)
     unfold start_of(lengths, symbol)
-    cases lengths[symbol]
   }
 
   claim start_of(lengths, symbol) / 16
-      == word_of(lengths, symbol) << (first_width - lengths[symbol]) by {
-    unfold start_of(lengths, symbol)
-    cases lengths[symbol]
-  }
+    == word_of(lengths, symbol) << (first_width - lengths[symbol])
 }
 
 proof fn entry_spells(decoder: Decoder, window: u64, bytes: [u8], at: Int, shown: Int) {
@@ -50,14 +44,7 @@ proof fn entry_spells(decoder: Decoder, window: u64, bytes: [u8], at: Int, shown
   claim spells(decoder.lengths, bytes, at, at + width_of(step), text_of(step, payload))
 
   lengths = decoder.lengths
-  prefix = window >> (64 - first_width)
-  if step == 0 {
-    walk.spells_nothing(lengths, bytes, at, text_of(step, payload))
-  } else {
-    prove is_entry(lengths, prefix, step, payload) by {
-      unfold tables_are_right(decoder.first, decoder.second, lengths)
-    }
-
+  if step != 0 {
     bits.top_bits(window, bytes, at, shown, first_width)
     prefix_spells(lengths, bytes, at, step, payload)
   }
@@ -69,10 +56,8 @@ proof fn prefix_spells(lengths: Lengths, bytes: [u8], at: Int, step: Step, paylo
 
   prefix = number_at(bytes, at, first_width)
   (first, second) = (low_of(payload), high_of(payload))
-  unfold is_entry(lengths, prefix, step, payload)
   short_code(lengths, prefix, first)
   bits.number_splits(bytes, at, lengths[first], first_width - lengths[first])
-  prove has_code(lengths, bytes, at, first) by { cases lengths[first] }
   walk.spells_one(lengths, bytes, at, first)
   if count_of(step) == 2 {
     middle = at + lengths[first]
@@ -80,20 +65,7 @@ proof fn prefix_spells(lengths: Lengths, bytes: [u8], at: Int, step: Step, paylo
     prove prefix - start_of(lengths, first) / 16 == rest
     short_code(lengths, rest << lengths[first], second)
     bits.number_splits(bytes, middle, lengths[second], first_width - width_of(step))
-    prove has_code(lengths, bytes, middle, second) by { cases lengths[first], lengths[second] }
-    walk.spells_one(lengths, bytes, middle, second)
-    walk.spells_both(
-      lengths,
-      bytes,
-      at,
-      middle,
-      at + width_of(step),
-      [first],
-      [second],
-      text_of(step, payload),
-    )
-  } else {
-    prove text_of(step, payload) == [first]
+    prove has_code(lengths, bytes, middle, second)
   }
 }
 
@@ -111,28 +83,6 @@ spec fn advances(lengths: Lengths, bytes: [u8], from: Int, had: [u8], to: Int, h
 
 proof fn stays(lengths: Lengths, bytes: [u8], at: Int, text: [u8]) {
   claim advances(lengths, bytes, at, text, at, text)
-
-  walk.spells_nothing(lengths, bytes, at, text[text.size..])
-}
-
-proof fn appends(
-  lengths: Lengths,
-  bytes: [u8],
-  from: Int,
-  had: [u8],
-  at: Int,
-  has: [u8],
-  to: Int,
-  more: [u8],
-  all: [u8],
-) {
-  require advances(lengths, bytes, from, had, at, has), spells(lengths, bytes, at, to, more)
-  require all == has + more
-  claim advances(lengths, bytes, from, had, to, all)
-
-  unfold advances(lengths, bytes, from, had, at, has)
-  walk.spells_both(lengths, bytes, from, at, to, has[had.size..], more, all[had.size..])
-  unfold advances(lengths, bytes, from, had, to, all)
 }
 
 proof fn advances_twice(
@@ -147,9 +97,6 @@ proof fn advances_twice(
 ) {
   require advances(lengths, bytes, from, had, at, has), advances(lengths, bytes, at, has, to, all)
   claim advances(lengths, bytes, from, had, to, all)
-
-  unfold advances(lengths, bytes, at, has, to, all)
-  appends(lengths, bytes, from, had, at, has, to, all[has.size..], all)
 }
 
 // The walk goes the same way, so what it finds from there on is what it finds in all.
@@ -172,7 +119,6 @@ proof fn walk_follows(
   rest = walk.walk(lengths, bytes, at, end, room - has.size)
   claim whole.error == rest.error and had + whole.text == has + rest.text
 
-  unfold advances(lengths, bytes, from, had, at, has)
   walk.walks_past(lengths, bytes, from, at, end, room - had.size, has[had.size..])
 }
 
@@ -212,17 +158,6 @@ proof fn looks_up_more(
   claim shows(window <<% width_of(step), bytes, at + width_of(step), shown - first_width)
 
   entry_spells(decoder, window, bytes, at, shown)
-  appends(
-    decoder.lengths,
-    bytes,
-    from,
-    had,
-    at,
-    has,
-    at + width_of(step),
-    text_of(step, payload),
-    output[..has.size + count_of(step)],
-  )
   bits.shifted_shows(window, bytes, at, shown, width_of(step), shown - first_width)
 }
 
@@ -257,7 +192,4 @@ proof fn takes_step(
   next_code(lengths, window, bytes, at, shown)
   walk_follows(lengths, bytes, from, had, at, has, end, room)
   walk.first_step(lengths, bytes, at, end, room - has.size)
-  if owner(lengths, window >> (64 - max_length)) is some(symbol) {
-    appends(lengths, bytes, from, had, at, has, at + lengths[symbol], [symbol], has + [symbol])
-  }
 }

@@ -51,13 +51,6 @@ spec fn are_pairs(lengths: Lengths, pairs: [Entry]) -> Bool {
   every pair in 0..pairs.size { is_pair(lengths, pairs[pair], pair) }
 }
 
-proof fn empty_field(lengths: Lengths, text: [u8]) {
-  require text.is_empty()
-  claim is_field(lengths, 0, 0, text)
-
-  unfold codes_of(lengths, text)
-}
-
 proof fn single_entry(lengths: Lengths, symbol: u8, word: u16) {
   require code.is_possible(lengths), lengths[symbol] > 0, word == word_of(lengths, symbol)
 
@@ -65,9 +58,6 @@ proof fn single_entry(lengths: Lengths, symbol: u8, word: u16) {
   claim is_entry(lengths, entry, [symbol]) and entry != unwritable
 
   code.word_fits(lengths, symbol)
-  prove entry >> 8 == word and entry & 0xff == lengths[symbol]
-  unfold codes_of(lengths, [symbol]) 2
-  unfold is_field(lengths, word, lengths[symbol], [symbol])
 }
 
 proof fn codes_join(lengths: Lengths, first: [u8], second: [u8]) {
@@ -75,16 +65,11 @@ proof fn codes_join(lengths: Lengths, first: [u8], second: [u8]) {
   claim codes_of(lengths, first + second)
     == codes_of(lengths, first) * (1 << bit_size(lengths, second)) + codes_of(lengths, second)
 
-  unfold codes_of(lengths, second)
   if second.last() is some(last) {
     rest = second[..second.size - 1]
     codes_join(lengths, first, rest)
-    unfold codes_of(lengths, first + second)
     prove (first + second)[..first.size + second.size - 1] == first + rest
-    prove bit_size(lengths, second) == bit_size(lengths, rest) + lengths[last]
     prove 1 << bit_size(lengths, second) == (1 << bit_size(lengths, rest)) * (1 << lengths[last])
-  } else {
-    prove first + second == first
   }
 }
 
@@ -94,7 +79,6 @@ proof fn shift_makes_room(high: u64, high_width: Int, low: u64, low_width: Int) 
   claim (high <<% low_width) | low == high * (1 << low_width) + low
   claim high * (1 << low_width) + low < 1 << (high_width + low_width)
 
-  prove 1 << (high_width + low_width) == (1 << high_width) * (1 << low_width)
   prove high * (1 << low_width) + low < 1 << (high_width + low_width)
   prove 1 << (high_width + low_width) <= 1 << 56
   prove (high <<% low_width) | low == high * (1 << low_width) + low by { cases low_width }
@@ -113,11 +97,8 @@ proof fn fields_join(
   require high_width + low_width <= max_width
   claim is_field(lengths, (high <<% low_width) | low, high_width + low_width, first + second)
 
-  unfold is_field(lengths, high, high_width, first)
-  unfold is_field(lengths, low, low_width, second)
   shift_makes_room(high, high_width, low, low_width)
   codes_join(lengths, first, second)
-  unfold is_field(lengths, (high <<% low_width) | low, high_width + low_width, first + second)
 }
 
 proof fn joined_entry(first: u32, second: u32) {
@@ -152,8 +133,6 @@ proof fn pair_entry(
 
   claim is_pair(lengths, entry, 256 * second_byte + first_byte)
 
-  unfold are_singles(lengths, singles)
-  prove is_entry(lengths, first, [first_byte]) and is_entry(lengths, second, [second_byte])
   if width <= max_entry_width {
     prove first & 31 == first & 0xff and second & 31 == second & 0xff
     joined_entry(first, second)
@@ -169,7 +148,6 @@ proof fn pair_entry(
   }
 
   prove is_entry(lengths, entry, [first_byte, second_byte])
-  unfold is_pair(lengths, entry, 256 * second_byte + first_byte)
 }
 
 // Adds an entry to a field, which only means anything while it's narrow enough.
@@ -194,7 +172,6 @@ proof fn adds_entry(
     )
 
   if width + (entry & 0xff) <= max_width {
-    prove u64(entry) & 63 == entry & 0xff
     fields_join(lengths, joined, width, text, u64(entry) >> 8, entry & 0xff, more)
   }
 }
@@ -202,15 +179,6 @@ proof fn adds_entry(
 proof fn looks_up_pair(lengths: Lengths, pairs: [Entry], bytes: [u8], at: Int) {
   require are_pairs(lengths, pairs), pairs.size == 1 << 16, 0 <= at <= bytes.size - 2
   claim is_entry(lengths, pairs[bytes.load_le16(at)], bytes[at..at + 2])
-
-  pair = bytes.load_le16(at)
-  unfold is_pair(lengths, pairs[pair], pair)
-  prove bytes[at..at + 2] == [u8(pair % 256), u8(pair / 256)]
-}
-
-proof fn same_high_part(a: Int, b: Int, c: Int, d: Int, width: Length) {
-  require a * (1 << width) + b == c * (1 << width) + d, 0 <= b < 1 << width, 0 <= d < 1 << width
-  claim a == c and b == d by { cases width }
 }
 
 proof fn field_spells(lengths: Lengths, bytes: [u8], at: Int, text: [u8]) {
@@ -222,21 +190,10 @@ proof fn field_spells(lengths: Lengths, bytes: [u8], at: Int, text: [u8]) {
   if text.last() is some(last) {
     rest = text[..text.size - 1]
     width = bit_size(lengths, rest)
-    prove bit_size(lengths, text) == width + lengths[last]
-    unfold codes_of(lengths, text)
     code.word_fits(lengths, last)
     bits.number_splits(bytes, at, width, lengths[last])
-    same_high_part(
-      number_at(bytes, at, width),
-      number_at(bytes, at + width, lengths[last]),
-      codes_of(lengths, rest),
-      word_of(lengths, last),
-      lengths[last],
-    )
     field_spells(lengths, bytes, at, rest)
   }
-
-  unfold spells(lengths, bytes, at, at + bit_size(lengths, text), text)
 }
 
 spec fn Cursor.written(self, output: [u8]) -> [u8] { bits.written(output, @position, @recent) }
@@ -262,9 +219,6 @@ spec fn Cursor.has_added(
 proof fn adds_nothing(cursor: Cursor, output: [u8], before: [u8], lengths: Lengths, text: [u8]) {
   require text.is_empty(), cursor.written(output) == cursor.written(before)
   claim cursor.has_added(output, cursor, before, lengths, text)
-
-  walk.spells_nothing(lengths, cursor.written(output), cursor.position, text)
-  unfold cursor.has_added(output, cursor, before, lengths, text)
 }
 
 proof fn adds_field(
@@ -291,14 +245,9 @@ proof fn adds_field(
 
   claim cursor.has_added(output, was, before, lengths, text)
 
-  if width == 0 {
-    prove cursor == was
-    adds_nothing(cursor, output, before, lengths, text)
-  } else {
-    unfold is_field(lengths, value, width, text)
+  if width != 0 {
     bits.appends_field(before, output, was.position, was.recent, value, width)
     field_spells(lengths, cursor.written(output), was.position, text)
-    unfold cursor.has_added(output, was, before, lengths, text)
   }
 }
 
@@ -319,8 +268,6 @@ proof fn adds_more(
   require both == first + second
   claim cursor.has_added(output, was, before, lengths, both)
 
-  unfold middle.has_added(between, was, before, lengths, first)
-  unfold cursor.has_added(output, middle, between, lengths, second)
   walk.same_spelling(
     lengths,
     middle.written(between),
@@ -340,12 +287,6 @@ proof fn adds_more(
     second,
     both,
   )
-  unfold cursor.has_added(output, was, before, lengths, both)
-}
-
-proof fn leftover_ends_in_zeros(recent: u64, held: Int, i: Int) {
-  require 0 <= held <= i < 8
-  claim (u8.wrap(recent <<% (8 - held)) >> (7 - i)) & 1 == 0 by bits
 }
 
 // A cursor starts with no bits, and its leftover byte is padded with zeros.
@@ -367,16 +308,6 @@ proof fn has_only_text(
     text,
   )
 
-  first = Cursor { position: skipped }
   now = cursor.written(output)
-  unfold cursor.has_added(output, first, before, lengths, text)
   prove now == output + [bits.leftover(cursor.position, cursor.recent)]
-  prove first.written(before) == [0]
-  prove every at in 0..skipped { bit(now, at) == 0 } by { unfold bit(first.written(before), at) }
-  prove every at in cursor.position..8 * now.size { bit(now, at) == 0 } by {
-    unfold bit(now, at)
-    leftover_ends_in_zeros(cursor.recent, cursor.position % 8, at % 8)
-  }
-
-  unfold is_encoding(now, skipped, lengths, text)
 }

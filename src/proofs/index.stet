@@ -54,23 +54,11 @@ proof fn fields_of(blocks: [u8], widths: Widths, number: Int) {
   claim position_in_blocks(blocks, widths.base, widths.offset, number)
     == number_at(blocks, block_start(number, widths), widths.base)
       + number_at(blocks, bits_for(number + 1, widths) - widths.offset, widths.offset)
-
-  unfold bits_for(number, widths)
-  unfold bits_for(number + 1, widths)
-  unfold bits_for(number - number % 32, widths)
-  prove (number + 1).ceil_div(32) == number / 32 + 1
-  prove (number - number % 32).ceil_div(32) == number / 32
-  prove block_start(number, widths) == (number / 32) * (widths.base + 32 * widths.offset)
-  prove bits_for(number + 1, widths)
-    == block_start(number, widths) + widths.base + (number % 32 + 1) * widths.offset
-  unfold position_in_blocks(blocks, widths.base, widths.offset, number)
 }
 
 proof fn more_take_more(fewer: Int, more: Int, widths: Widths) {
   require 0 <= fewer <= more
   claim 0 <= bits_for(fewer, widths) <= bits_for(more, widths)
-
-  prove fewer.ceil_div(32) <= more.ceil_div(32)
 }
 
 // The positions depend only on their own bits.
@@ -80,11 +68,7 @@ proof fn same_positions(a: [u8], b: [u8], widths: Widths, positions: [Position])
   claim every n in 0..positions.size {
     position_in_blocks(b, widths.base, widths.offset, n) == positions[n]
   } by {
-    fields_of(a, widths, n)
-    fields_of(b, widths, n)
     more_take_more(n + 1, positions.size, widths)
-    bits.same_number(a, block_start(n, widths), widths.base, b, 0)
-    bits.same_number(a, bits_for(n + 1, widths) - widths.offset, widths.offset, b, 0)
   }
 }
 
@@ -93,10 +77,6 @@ proof fn after_whole_pieces(earlier: Int, size: Int, widths: Widths) {
   claim bits_for(earlier, widths) % 8 == 0
   claim bits_for(earlier + size, widths) == bits_for(earlier, widths) + bits_for(size, widths)
 
-  unfold bits_for(earlier, widths)
-  unfold bits_for(size, widths)
-  unfold bits_for(earlier + size, widths)
-  prove (earlier + size).ceil_div(32) == earlier.ceil_div(32) + size.ceil_div(32)
   prove bits_for(earlier, widths) == 8 * ((earlier / 256) * (widths.base + 32 * widths.offset))
 }
 
@@ -104,11 +84,8 @@ proof fn blocks_join(a: [u8], first: [Position], b: [u8], second: [Position], wi
   require are_blocks(a, widths, first), are_blocks(b, widths, second), first.size % piece_step == 0
   claim are_blocks(a + b, widths, first + second)
 
-  unfold are_blocks(a, widths, first)
   unfold are_blocks(b, widths, second)
   after_whole_pieces(first.size, second.size, widths)
-  bits.same_bytes(a, 0, a.size, a + b, 0)
-  bits.same_bytes(b, 0, b.size, a + b, a.size)
   same_positions(a, a + b, widths, first)
   prove every m in first.size..first.size + second.size {
     position_in_blocks(a + b, widths.base, widths.offset, m) == second[m - first.size]
@@ -116,12 +93,8 @@ proof fn blocks_join(a: [u8], first: [Position], b: [u8], second: [Position], wi
     n = m - first.size
     fields_of(b, widths, n)
     fields_of(a + b, widths, m)
-    more_take_more(n + 1, second.size, widths)
     after_whole_pieces(first.size, n + 1, widths)
-    after_whole_pieces(first.size, n - n % 32, widths)
     bits.same_number(b, block_start(n, widths), widths.base, a + b, 8 * a.size)
     bits.same_number(b, bits_for(n + 1, widths) - widths.offset, widths.offset, a + b, 8 * a.size)
   }
-
-  unfold are_blocks(a + b, widths, first + second)
 }

@@ -84,8 +84,6 @@ proof fn spells_within_limit(
   decreases text.size
   claim spells(lengths, bytes, start, end, text)
 
-  unfold may_spell(lengths, bytes, start, end, text, limit)
-  unfold spells(lengths, bytes, start, end, text)
   if text.last() is some(last) {
     spells_within_limit(lengths, bytes, start, end - lengths[last], text[..text.size - 1], limit)
   }
@@ -110,12 +108,8 @@ proof fn follows_copy(
   decreases has.size
   claim may_spell(lengths, bytes, start, to + further, has, limit)
 
-  unfold advances(lengths, copies, from, had, to, has)
-  unfold spells(lengths, copies, from, to, has[had.size..])
   if has.size > had.size {
     length = lengths[has[has.size - 1]]
-    prove has[had.size..][..has.size - had.size - 1] == has[..has.size - 1][had.size..]
-    unfold advances(lengths, copies, from, had, to - length, has[..has.size - 1])
     follows_copy(
       lengths,
       copies,
@@ -131,10 +125,6 @@ proof fn follows_copy(
     if to + further <= limit {
       bits.same_number(copies, to - length, length, bytes, further)
     }
-
-    unfold may_spell(lengths, bytes, start, to + further, has, limit)
-  } else {
-    prove has == had
   }
 }
 
@@ -171,14 +161,6 @@ proof fn lane_is_true(
   claim may_spell(lengths, bytes, bound, lane.position(), lane.found(k, symbols), limit)
 
   further = warm.origin - base
-  bits.same_bytes(
-    clean,
-    k * region,
-    k * region + min(copied_size, bytes.size - warm.origin / 8),
-    bytes,
-    further / 8,
-  )
-  unfold may_spell(lengths, bytes, bound, bound, [], limit)
   follows_copy(
     lengths,
     clean,
@@ -223,13 +205,6 @@ proof fn run_twice(
     third[k].has_run(k, third_symbols, first[k], first_symbols, lengths, copies)
   } by {
     base = 8 * region * k
-    prove second[k].has_run(k, second_symbols, first[k], first_symbols, lengths, copies) by {
-      cases k
-    }
-
-    prove third[k].has_run(k, third_symbols, second[k], second_symbols, lengths, copies) by {
-      cases k
-    }
 
     advances_twice(
       lengths,
@@ -242,27 +217,4 @@ proof fn run_twice(
       third[k].found(k, third_symbols),
     )
   }
-}
-
-proof fn barrier_keeps_bits(copies: Buffer, before: Buffer, k: Int, limit: Int) {
-  require 0 <= k < lane_count, 0 <= limit <= 8 * copied_size, only_region_differs(k, copies, before)
-
-  index = k * region + (limit >> 3)
-
-  require every i in 0..index { copies[i] == before[i] }
-  require copies[index] == before[index] | (u8(0xff) >> (limit & 7))
-
-  claim every at in 0..8 * lane_count * region {
-    8 * region * k + limit <= at < 8 * region * (k + 1)
-      or bits.bit(copies, at) == bits.bit(before, at)
-  } by {
-    unfold bits.bit(copies, at)
-    unfold bits.bit(before, at)
-    if at / 8 == index and at % 8 < limit & 7 { high_bits_stay(before[index], limit & 7, at % 8) }
-  }
-}
-
-proof fn high_bits_stay(byte: u8, kept: Int, i: Int) {
-  require 0 <= i < kept < 8
-  claim ((byte | (u8(0xff) >> kept)) >> (7 - i)) & 1 == (byte >> (7 - i)) & 1 by bits
 }

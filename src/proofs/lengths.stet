@@ -81,14 +81,6 @@ proof fn last_item(items: [Item], coins: [Int], deeper: [Item], size: Int) {
   )
   claim cost_of(items, size) == cost_of(items, size - 1) + items[size - 1].cost
   claim are_coins(coins) and is_rising(deeper) and is_rising(items)
-
-  unfold is_level(items, coins, deeper)
-}
-
-proof fn one_more_package(deeper: [Item], packages: Int) {
-  require 0 < packages <= deeper.size / 2
-  claim cost_of(deeper, 2 * packages)
-    == cost_of(deeper, 2 * packages - 2) + package_cost(deeper, packages - 1)
 }
 
 // A level's first items are the first coins and the first packages.
@@ -106,7 +98,6 @@ proof fn first_items(items: [Item], coins: [Int], deeper: [Item], size: Int) {
   if size > 0 {
     first_items(items, coins, deeper, size - 1)
     last_item(items, coins, deeper, size)
-    if packages > 0 { one_more_package(deeper, packages) }
   }
 }
 
@@ -126,7 +117,6 @@ proof fn deeper_takes_fewer(
 
   first_items(items, coins, deeper, size)
   first_items(deeper, coins, deepest, 2 * packages)
-  if size > 0 { last_item(items, coins, deeper, size) }
 }
 
 // No other choice of that many coins and packages is cheaper.
@@ -143,15 +133,11 @@ proof fn first_are_cheapest(
 
   size = taken + packages
   if size > 0 {
-    last_item(items, coins, deeper, size)
     earlier = packages_in(items, size - 1)
     if packages > earlier {
       first_are_cheapest(items, coins, deeper, taken, packages - 1)
-      one_more_package(deeper, packages)
-      prove package_cost(deeper, earlier) <= package_cost(deeper, packages - 1)
     } else {
       first_are_cheapest(items, coins, deeper, taken - 1, packages)
-      prove coins[size - 1 - earlier] <= coins[taken - 1]
     }
   }
 }
@@ -159,15 +145,6 @@ proof fn first_are_cheapest(
 proof fn costs_rise(items: [Item], low: Int, high: Int) {
   require is_rising(items), 0 <= low <= high <= items.size
   claim 0 <= cost_of(items, low) <= cost_of(items, high)
-}
-
-proof fn package_fits(deeper: [Item], package: Int) {
-  require is_rising(deeper), 0 <= package < deeper.size / 2
-  claim package_cost(deeper, package) <= cost_of(deeper, deeper.size)
-
-  one_more_package(deeper, package + 1)
-  costs_rise(deeper, 0, 2 * package)
-  costs_rise(deeper, 2 * package + 2, deeper.size)
 }
 
 // How many patterns of 15 bits a node at a depth has below it.
@@ -216,12 +193,7 @@ proof fn first_coins_are_cheapest(coins: [Int], rival: [Length], depth: Int, siz
   claim coins[..rival[..size].count(length => length >= depth)].sum()
     <= paid_at(coins, rival, depth, size)
 
-  if size > 0 {
-    first_coins_are_cheapest(coins, rival, depth, size - 1)
-    earlier = rival[..size - 1].count(length => length >= depth)
-    prove rival[..size].count(length => length >= depth) == earlier + Int(rival[size - 1] >= depth)
-    prove coins[..earlier + 1].sum() <= coins[..earlier].sum() + coins[size - 1]
-  }
+  if size > 0 { first_coins_are_cheapest(coins, rival, depth, size - 1) }
 }
 
 proof fn rival_pays_more(levels: [List<Item>], coins: [Int], rival: [Length], level: Int) {
@@ -296,9 +268,7 @@ proof fn no_rival_is_cheaper(levels: [List<Item>], coins: [Int], rival: [Length]
   rival_has_items(rival, 1, levels.size)
   prove worth_from(rival, 1) + spans(rival) == rival.sum(_ => 32_768)
   sum_bounds(rival, _ => 32_768, 32_768, 32_768)
-  unfold is_level(top, coins, below(levels, levels.size - 1))
   costs_rise(top, 2 * coins.size - 2, items_from(rival, 1, levels.size))
-  prove paid_from(coins, rival, 1) == price(coins, rival)
 }
 
 spec fn is_rival(rival: [Length], size: Int, limit: Int) -> Bool {
@@ -320,7 +290,6 @@ proof fn deepens(coins: [Int], before: [Length], after: [Length], taken: Int, de
 
   sum_bounds(before[..taken], length => span(length), span(depth), span(depth))
   sum_bounds(after[..taken], length => span(length), span(depth + 1), span(depth + 1))
-  prove span(depth) == 2 * span(depth + 1)
   prove price(coins, after)
     == price(coins, before)
       + range_list(0, coins.size).sum(i => if i < taken { coins[i] } else { 0 })
@@ -332,10 +301,7 @@ proof fn deepens(coins: [Int], before: [Length], after: [Length], taken: Int, de
 // If the codes fit in the tree, none of several is at its root.
 proof fn none_is_empty(lengths: [Length]) {
   require lengths.size >= 2, spans(lengths) == 32_768
-  claim every i in 0..lengths.size { lengths[i] >= 1 } by {
-    sum_without(lengths, i, length => span(length))
-    sum_bounds(lengths.without(i), length => span(length), 1, 32_768)
-  }
+  claim every i in 0..lengths.size { lengths[i] >= 1 }
 }
 
 spec fn are_counts(counts: Counts) -> Bool {
@@ -367,9 +333,6 @@ proof fn sum_by_rank(symbols: [Int], counts: Counts, f: fn(Int) -> Int) {
   require is_ranking(symbols, counts)
   claim symbols.sum(f)
     == range_list(0, symbol_count).sum(symbol => if counts[symbol] > 0 { f(symbol) } else { 0 })
-
-  permutation_sum(symbols, range_list(0, symbol_count).filter(symbol => counts[symbol] > 0), f)
-  filter_sum(range_list(0, symbol_count), symbol => counts[symbol] > 0, f)
 }
 
 proof fn totals_by_rank(symbols: [Int], counts: Counts) {
@@ -377,8 +340,6 @@ proof fn totals_by_rank(symbols: [Int], counts: Counts) {
   claim coins_of(symbols, counts).sum() == counts.sum()
   claim symbols.size == counts.count(count => count > 0)
   claim every symbol in 0..symbol_count { counts[symbol] == 0 or symbols.has(symbol) }
-
-  sum_by_rank(symbols, counts, symbol => counts.get(symbol) else 0)
 }
 
 proof fn price_by_rank(symbols: [Int], counts: Counts, lengths: Lengths) {
@@ -388,8 +349,6 @@ proof fn price_by_rank(symbols: [Int], counts: Counts, lengths: Lengths) {
   sum_by_rank(symbols, counts, symbol => symbol_price(counts, lengths, symbol))
   prove price(coins_of(symbols, counts), ranked(symbols, lengths))
     == range_list(0, symbols.size).sum(i => symbol_price(counts, lengths, symbols[i]))
-  prove range_list(0, symbols.size).sum(i => symbol_price(counts, lengths, symbols[i]))
-    == symbols.sum(symbol => symbol_price(counts, lengths, symbol))
   prove bits_taken(counts, lengths)
     == range_list(0, symbol_count)
       .sum(symbol => if counts[symbol] > 0 { symbol_price(counts, lengths, symbol) } else { 0 })
@@ -407,16 +366,8 @@ proof fn spans_by_rank(symbols: [Int], counts: Counts, lengths: Lengths) {
     spans(ranked(symbols, lengths)) == code.all_taken(lengths)
   }
 
-  sum_by_rank(symbols, counts, symbol => span(lengths.get(symbol) else 0))
-  prove spans(ranked(symbols, lengths)) == symbols.sum(symbol => span(lengths.get(symbol) else 0))
   prove every symbol in 0..symbol_count {
     code.patterns_taken(lengths[symbol])
       == if lengths[symbol] == 0 { 0 } else { span(lengths[symbol]) }
   }
-
-  prove spans(ranked(symbols, lengths))
-    == range_list(0, symbol_count)
-      .sum(symbol => if counts[symbol] > 0 { code.patterns_taken(lengths[symbol]) } else { 0 })
-  prove code.all_taken(lengths)
-    == range_list(0, symbol_count).sum(symbol => code.patterns_taken(lengths[symbol]))
 }

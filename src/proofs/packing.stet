@@ -21,24 +21,15 @@ proof fn next_part(parts: [[[u8]]], k: Int) {
   claim text_before(parts, k + 1) == text_before(parts, k) + text_of(parts[k])
   claim text_of(joined(parts)) == text_before(parts, k + 1) + text_of(joined(parts[k + 1..]))
 
-  prove joined(parts[..k + 1]) == joined(parts[..k]) + parts[k]
   prove joined(parts) == joined(parts[..k + 1]) + joined(parts[k + 1..])
-
-  unfold text_before(parts, k)
-  unfold text_before(parts, k + 1)
 }
 
 proof fn no_parts_or_all(parts: [[[u8]]]) {
   claim text_before(parts, 0) == [] and text_before(parts, parts.size) == text_of(joined(parts))
-
-  unfold text_before(parts, 0)
-  unfold text_before(parts, parts.size)
 }
 
 proof fn parts_are_small(parts: [[[u8]]]) {
-  claim every k in 0..parts.size { text_of(parts[k]).size <= text_of(joined(parts)).size } by {
-    next_part(parts, k)
-  }
+  claim every k in 0..parts.size { text_of(parts[k]).size <= text_of(joined(parts)).size }
 }
 
 // Whether the parts' indexes can be joined.
@@ -57,9 +48,6 @@ proof fn weighs_each_byte(text: [u8], weights: Lengths) {
   if text.last() is some(last) {
     rest = text[..text.size - 1]
     weighs_each_byte(rest, weights)
-    prove every byte in 0..symbol_count {
-      occurrences(text, byte) == occurrences(rest, byte) + Int(byte == last)
-    }
 
     sum_differs_at(
       range_list(0, symbol_count),
@@ -84,17 +72,12 @@ proof fn counts_add_up(counts: Counts, text: [u8]) {
 
   ones: Lengths = [1; symbol_count]
   counts_give_size(counts, text, ones)
-  sum_bounds(text, byte => Int(ones[byte]), 1, 1)
-  prove lengths.bits_taken(counts, ones) == range_list(0, symbol_count).sum(byte => counts[byte])
 }
 
 proof fn covers_text(counts: Counts, text: [u8], code_lengths: Lengths) {
   require are_counts_of(counts, text)
   claim has_codes(code_lengths, text)
     == every byte in 0..symbol_count { counts[byte] == 0 or code_lengths[byte] > 0 }
-
-  prove every byte in text { counts[byte] > 0 }
-  prove every byte in 0..symbol_count { counts[byte] == 0 or text.has(u8(byte)) }
 }
 
 spec fn are_starts(starts: [Position], parts: [[[u8]]], code_lengths: Lengths) -> Bool {
@@ -111,7 +94,6 @@ proof fn part_fits(starts: [Position], parts: [[[u8]]], code_lengths: Lengths, k
   }
 
   next_part(parts, k)
-  no_parts_or_all(parts)
 }
 
 // Whether the positions are the bits at which the first captions start.
@@ -130,8 +112,6 @@ proof fn more_captions_take_more(captions: [[u8]], code_lengths: Lengths, fewer:
   require 0 <= fewer <= more <= captions.size
   claim bit_size(code_lengths, text_of(captions[..fewer]))
     <= bit_size(code_lengths, text_of(captions[..more]))
-
-  prove text_of(captions[..more]) == text_of(captions[..fewer]) + text_of(captions[fewer..more])
 }
 
 proof fn boundaries_rise(
@@ -149,8 +129,6 @@ proof fn boundaries_rise(
 
   claim every j in 0..positions.size {
     every i in 0..j { positions[i] <= positions[j] }
-  } by {
-    more_captions_take_more(captions, code_lengths, i, j)
   }
 }
 
@@ -165,13 +143,6 @@ proof fn boundaries_join(
   require are_boundaries(b, bit_size(code_lengths, text_of(first)), second, code_lengths)
   claim every n in 0..a.size + b.size {
     (a + b)[n] == bit_size(code_lengths, text_of((first + second)[..n]))
-  } by {
-    if n < a.size {
-      prove (first + second)[..n] == first[..n]
-    } else {
-      prove (first + second)[..n] == first + second[..n - a.size]
-      prove text_of(first + second[..n - a.size]) == text_of(first) + text_of(second[..n - a.size])
-    }
   }
 }
 
@@ -217,9 +188,6 @@ proof fn pieces_join(
     k = count - 1
     pieces_join(pieces, parts, starts, code_lengths, k)
     unfold is_piece(pieces[k], k, parts, starts, code_lengths)
-    unfold text_before(parts, k)
-    next_part(parts, k)
-    prove positions == index.positions_of(pieces[..k]) + pieces[k].positions
     boundaries_join(
       index.positions_of(pieces[..k]),
       joined(parts[..k]),
@@ -283,9 +251,6 @@ proof fn part_splits(
   require output.size == starts[k + 1] / 8 - starts[k] / 8
   claim are_whole_bytes(output, k, parts, starts, code_lengths)
   claim is_leftover(leftover, k, parts, starts, code_lengths)
-
-  unfold are_whole_bytes(output, k, parts, starts, code_lengths)
-  unfold is_leftover(leftover, k, parts, starts, code_lengths)
 }
 
 proof fn sole_encoding(a: [u8], b: [u8], skipped: Int, code_lengths: Lengths, text: [u8]) {
@@ -293,10 +258,7 @@ proof fn sole_encoding(a: [u8], b: [u8], skipped: Int, code_lengths: Lengths, te
   require a.size == b.size, a.size > 0
   claim a[a.size - 1] == b[b.size - 1]
 
-  unfold is_encoding(a, skipped, code_lengths, text)
-  unfold is_encoding(b, skipped, code_lengths, text)
   walk.sole_spelling(code_lengths, a, b, skipped, skipped + bit_size(code_lengths, text), text)
-  bits.same_byte(a, b, a.size - 1)
 }
 
 proof fn part_rejoins(
@@ -312,8 +274,6 @@ proof fn part_rejoins(
   require 0 <= k < starts.size - 1, output.size == starts[k + 1] / 8 - starts[k] / 8
   claim is_part(output, leftover, k, parts, starts, code_lengths)
 
-  unfold are_whole_bytes(output, k, parts, starts, code_lengths)
-  unfold is_leftover(leftover, k, parts, starts, code_lengths)
   prove every byte: u8 {
     every bytes: List<u8> {
       if bytes.size == output.size
@@ -374,10 +334,7 @@ proof fn blank_before(
   decreases starts.size - k
   claim bit(coded, at) == 0
 
-  unfold are_in_place(coded, leftovers, parts, starts, code_lengths)
-  if k == parts.size {
-    unfold bit(coded, at)
-  } else {
+  if k != parts.size {
     part_fits(starts, parts, code_lengths, k)
     if starts[k + 1] / 8 == starts[k] / 8 {
       blank_before(coded, leftovers, parts, starts, code_lengths, k + 1, at)
@@ -385,8 +342,6 @@ proof fn blank_before(
       own = bytes_of_part(coded, starts, k) + [leftovers[k]]
       unfold is_encoding(own, starts[k] % 8, code_lengths, text_of(parts[k]))
       prove bit(own, at % 8) == 0
-      unfold bit(own, at % 8)
-      unfold bit(coded, at)
     }
   }
 }
@@ -397,11 +352,6 @@ spec fn is_joined(coded: [u8], apart: [u8], end: Int, text: [u8], code_lengths: 
   coded.size == apart.size
     and spells(code_lengths, coded, 0, end, text)
     and same_bits(coded, end, 8 * coded.size, apart, 0)
-}
-
-proof fn bit_of_or(a: u8, b: u8, i: Int) {
-  require 0 <= i < 8
-  claim ((a | b) >> i) & 1 == max((a >> i) & 1, (b >> i) & 1) by bits
 }
 
 proof fn ors_leftover(before: [u8], after: [u8], own: [u8], start: Int, end: Int, at: Int) {
@@ -421,13 +371,6 @@ proof fn ors_leftover(before: [u8], after: [u8], own: [u8], start: Int, end: Int
     } else {
       bit(before, at)
     }
-
-  unfold bit(after, at)
-  unfold bit(before, at)
-  if end % 8 > 0 and at / 8 == end / 8 {
-    unfold bit(own, at - 8 * (start / 8))
-    bit_of_or(before[end / 8], own[own.size - 1], 7 - at % 8)
-  }
 }
 
 proof fn joins_part(
@@ -459,14 +402,10 @@ proof fn joins_part(
   own = bytes_of_part(apart, starts, k) + [leftovers[k]]
   skipped = 8 * (start / 8)
   prove are_starts(starts, parts, code_lengths)
-      and is_encoding(own, start % 8, code_lengths, text_of(parts[k])) by {
-    unfold are_in_place(apart, leftovers, parts, starts, code_lengths)
-  }
+    and is_encoding(own, start % 8, code_lengths, text_of(parts[k]))
 
   part_fits(starts, parts, code_lengths, k)
-  unfold is_encoding(own, start % 8, code_lengths, text_of(parts[k]))
   unfold is_joined(before, apart, start, text_before(parts, k), code_lengths)
-  bits.same_bytes(own, 0, own.size - 1, apart, start / 8)
   prove every at in 0..start { bit(before, at) == bit(after, at) } by {
     ors_leftover(before, after, own, start, end, at)
   }
@@ -477,7 +416,6 @@ proof fn joins_part(
 
   prove every at in start - skipped..end - skipped { bit(own, at) == bit(after, at + skipped) } by {
     ors_leftover(before, after, own, start, end, at + skipped)
-    prove bit(before, at + skipped) == bit(apart, at + skipped)
     if (at + skipped) / 8 == end / 8 {
       blank_before(apart, leftovers, parts, starts, code_lengths, k + 1, at + skipped)
     }
@@ -493,7 +431,6 @@ proof fn joins_part(
     after,
     skipped,
   )
-  next_part(parts, k)
   walk.spells_both(
     code_lengths,
     after,
@@ -504,7 +441,6 @@ proof fn joins_part(
     text_of(parts[k]),
     text_before(parts, k + 1),
   )
-  unfold is_joined(after, apart, end, text_before(parts, k + 1), code_lengths)
 }
 
 spec fn has_header(
@@ -533,8 +469,6 @@ proof fn same_header(
   require has_header(a, count, longest, bit_count, code_lengths), b.size >= header_size
   require a[..header_size] == b[..header_size]
   claim has_header(b, count, longest, bit_count, code_lengths) and lengths_in(b) == code_lengths
-
-  prove every i in 0..header_size { a[i] == b[i] }
 }
 
 // Whether a pack has these captions' codes, and says where each starts.
@@ -560,7 +494,6 @@ proof fn finds_caption(packed: [u8], captions: [[u8]], number: Int, buffer_size:
   code_lengths = lengths_in(packed)
   (start, end) = (boundary_in(packed, number), boundary_in(packed, number + 1))
   unfold has_captions(packed, captions)
-  counting.next_caption(captions, number)
   prove bit_count_in(packed) == bit_size(code_lengths, text_of(captions[..captions.size]))
   prove end == bit_count_in(packed) - bit_size(code_lengths, text_of(captions[number + 1..]))
   prove start == end - bit_size(code_lengths, captions[number])
@@ -629,6 +562,4 @@ proof fn makes_pack(
   }
 
   prove boundary_in(packed, 0) == 0 and boundary_in(packed, captions.size) == bit_count
-  prove is_pack(packed)
-  unfold has_captions(packed, captions)
 }

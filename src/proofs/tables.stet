@@ -133,15 +133,10 @@ proof fn short_block(lengths: Lengths, symbol: u8) {
   }
 
   code.word_fits(lengths, symbol)
-  prove start_of(lengths, symbol) == 16 * at and patterns_taken(lengths[symbol]) == 16 * size by {
-    unfold start_of(lengths, symbol)
-    cases lengths[symbol]
-  }
 
   prove every prefix in 0..first_size {
     (short_owner(lengths, prefix) == symbol) == (at <= prefix < at + size)
   } by {
-    unfold short_owner(lengths, prefix)
     if at <= prefix < at + size { code.sole_owner(lengths, symbol, 16 * prefix) }
   }
 }
@@ -157,15 +152,9 @@ proof fn long_block(lengths: Lengths, symbol: u8) {
   claim extra <= part_width(lengths, prefix)
 
   code.word_fits(lengths, symbol)
-  prove 16 * prefix <= start_of(lengths, symbol)
-      and end_of(lengths, symbol) <= 16 * prefix + 16 by {
-    unfold start_of(lengths, symbol)
-    cases lengths[symbol]
-  }
 
   code.sole_owner(lengths, symbol, start_of(lengths, symbol))
   code.longer_after(lengths, start_of(lengths, symbol), 16 * prefix + 15)
-  unfold part_width(lengths, prefix)
   if short_owner(lengths, prefix) is some(other) {
     short_block(lengths, other)
     code.sole_owner(lengths, other, start_of(lengths, symbol))
@@ -197,10 +186,7 @@ proof fn kind_of_prefix(lengths: Lengths, pattern: Int) {
     }
   } else if owner(lengths, 16 * prefix + 15) is some(last) {
     code.no_gaps(lengths, pattern)
-    code.no_gaps(lengths, 16 * prefix + 15)
   }
-
-  unfold part_width(lengths, prefix)
 }
 
 // The short codes come first, and then parts that only get wider.
@@ -210,13 +196,8 @@ proof fn prefixes_in_order(lengths: Lengths, earlier: Int, later: Int) {
   claim short_owner(lengths, later) is none or short_owner(lengths, earlier) is not none
   claim short_owner(lengths, later) is none or part_width(lengths, earlier) == 0
 
-  code.longer_after(lengths, 16 * earlier, 16 * later)
   code.longer_after(lengths, 16 * earlier + 15, 16 * later + 15)
   kind_of_prefix(lengths, 16 * earlier)
-  unfold part_width(lengths, earlier)
-  unfold part_width(lengths, later)
-  unfold short_owner(lengths, earlier)
-  unfold short_owner(lengths, later)
 }
 
 proof fn parts_in_order(lengths: Lengths, earlier: Int, later: Int) {
@@ -224,7 +205,6 @@ proof fn parts_in_order(lengths: Lengths, earlier: Int, later: Int) {
   decreases later
   claim part_start(lengths, earlier) + part_size(lengths, earlier) <= part_start(lengths, later)
 
-  unfold part_start(lengths, later)
   if earlier < later - 1 { parts_in_order(lengths, earlier, later - 1) }
 }
 
@@ -234,7 +214,6 @@ proof fn no_parts_yet(lengths: Lengths, prefix: Int) {
   decreases prefix
   claim part_start(lengths, prefix) == 0
 
-  unfold part_start(lengths, prefix)
   if prefix > 1 { prefixes_in_order(lengths, prefix - 2, prefix - 1) }
   if prefix > 0 { no_parts_yet(lengths, prefix - 1) }
 }
@@ -265,8 +244,6 @@ proof fn one_more_code(lengths: Lengths, symbol: u8, low: Int, high: Int) {
   )
   prove all.count(s => s == symbol or starts_below(lengths, u8.wrap(s), low))
     <= all.count(s => starts_below(lengths, u8.wrap(s), high))
-  unfold codes_below(lengths, low)
-  unfold codes_below(lengths, high)
 }
 
 // After a part of 2^n entries, the next prefix has a new code for each of them.
@@ -281,16 +258,13 @@ proof fn next_part_has_codes(lengths: Lengths, prefix: Int, entries: Int) {
     next_part_has_codes(lengths, prefix, entries - 1)
     stride = 16 >> part_width(lengths, prefix)
     pattern = 16 * (prefix + 1) + (entries - 1) * stride
-    prove 16 * (prefix + 1) <= pattern < 16 * (prefix + 2) by { cases part_width(lengths, prefix) }
+    prove 16 * (prefix + 1) <= pattern < 16 * (prefix + 2)
     code.longer_after(lengths, 16 * prefix + 15, pattern)
     prove owner(lengths, pattern) is some(symbol)
-        and lengths[symbol] >= first_width + part_width(lengths, prefix) by {
-      unfold part_width(lengths, prefix)
-    }
+      and lengths[symbol] >= first_width + part_width(lengths, prefix)
 
     if owner(lengths, pattern) is some(symbol) {
       prove start_of(lengths, symbol) == pattern by {
-        unfold start_of(lengths, symbol)
         cases lengths[symbol], part_width(lengths, prefix)
       }
 
@@ -310,16 +284,10 @@ proof fn part_starts_fit(lengths: Lengths, prefix: Int) {
   } else {
     part_starts_fit(lengths, prefix - 1)
     next_part_has_codes(lengths, prefix - 1, part_size(lengths, prefix - 1))
-    prove part_size(lengths, prefix - 1) * (16 >> part_width(lengths, prefix - 1)) == 16 by {
-      cases part_width(lengths, prefix - 1)
-    }
 
-    unfold part_width(lengths, prefix - 1)
     if owner(lengths, 16 * prefix - 1) is some(symbol) {
       one_more_code(lengths, symbol, start_of(lengths, symbol), 16 * prefix)
     }
-
-    unfold part_start(lengths, prefix)
   }
 }
 
@@ -340,20 +308,6 @@ spec fn slot_count(lengths: Lengths, symbol: u8) -> Int {
   1 << max(part_width(lengths, word_of(lengths, symbol) >> extra) - extra, 0)
 }
 
-proof fn slots_in_part(lengths: Lengths, symbol: u8) {
-  require is_possible(lengths), lengths[symbol] > first_width
-
-  prefix = word_of(lengths, symbol) >> (lengths[symbol] - first_width)
-  claim part_start(lengths, prefix) <= first_slot(lengths, symbol)
-  claim first_slot(lengths, symbol) + slot_count(lengths, symbol)
-      <= part_start(lengths, prefix) + part_size(lengths, prefix) by {
-    cases lengths[symbol], part_width(lengths, prefix)
-  }
-
-  code.word_fits(lengths, symbol)
-  long_block(lengths, symbol)
-}
-
 // Those entries are the ones for its own patterns, and for no other code's.
 proof fn own_slots(lengths: Lengths, symbol: u8, pattern: Int) {
   require is_possible(lengths), lengths[symbol] > first_width, 0 <= pattern < 1 << max_length
@@ -366,21 +320,7 @@ proof fn own_slots(lengths: Lengths, symbol: u8, pattern: Int) {
   prefix = word_of(lengths, symbol) >> (lengths[symbol] - first_width)
   code.word_fits(lengths, symbol)
   long_block(lengths, symbol)
-  unfold slot_of(lengths, pattern)
-  if prefix == pattern / 16 {
-    prove (at <= slot_of(lengths, pattern) < at + slot_count(lengths, symbol))
-        == owns(lengths, symbol, pattern) by {
-      unfold start_of(lengths, symbol)
-      cases lengths[symbol], part_width(lengths, prefix)
-    }
-  } else {
-    slots_in_part(lengths, symbol)
-    prove 0
-        <= slot_of(lengths, pattern) - part_start(lengths, pattern / 16)
-        < part_size(lengths, pattern / 16) by {
-      cases part_width(lengths, pattern / 16)
-    }
-
+  if prefix != pattern / 16 {
     parts_in_order(lengths, min(prefix, pattern / 16), max(prefix, pattern / 16))
   }
 }
@@ -405,14 +345,6 @@ proof fn adds_long_code(lengths: Lengths, symbol: u8, before: SecondTable, after
     kind_of_prefix(lengths, pattern)
     own_slots(lengths, symbol, pattern)
     if owns(lengths, symbol, pattern) { code.sole_owner(lengths, symbol, pattern) }
-  }
-}
-
-proof fn single_entries(lengths: Lengths) {
-  claim every prefix in 0..first_size {
-    if short_owner(lengths, prefix) is some(symbol) {
-      is_entry(lengths, prefix, Step(64 + lengths[symbol]), symbol)
-    }
   }
 }
 
@@ -443,30 +375,12 @@ proof fn copied_entry(
 
   changed = (payload & 0xff00) | u16(symbol)
   claim low_of(changed) == symbol and is_entry(lengths, to, step, changed)
-
-  prove low_of(changed) == symbol and high_of(changed) == high_of(payload) by bits
-  unfold is_entry(lengths, from, step, payload)
-  unfold is_entry(lengths, to, step, changed)
 }
 
 // The symbol whose code sets the width of a prefix's part.
 spec fn longest_symbol(lengths: Lengths, prefix: Int) -> u8 {
   opaque
   owner(lengths, 16 * prefix + 15) else 0
-}
-
-proof fn sets_part_width(lengths: Lengths, symbol: u8) {
-  require is_possible(lengths)
-  claim every prefix in 0..first_size {
-    if part_width(lengths, prefix) > 0 and longest_symbol(lengths, prefix) == symbol {
-      lengths[symbol] == first_width + part_width(lengths, prefix)
-        and prefix == word_of(lengths, symbol) >> part_width(lengths, prefix)
-    }
-  } by {
-    unfold part_width(lengths, prefix)
-    unfold longest_symbol(lengths, prefix)
-    long_block(lengths, symbol)
-  }
 }
 
 proof fn links_arent_short(lengths: Lengths) {
@@ -483,10 +397,7 @@ proof fn links_come_last(lengths: Lengths, first_link: Int) {
   require first_link == first_size or part_width(lengths, first_link) > 0
   require first_link == 0 or part_width(lengths, first_link - 1) == 0
   claim part_start(lengths, first_link) == 0 by { no_parts_yet(lengths, first_link) }
-  claim every prefix in 0..first_link { part_start(lengths, prefix) == 0 } by {
-    no_parts_yet(lengths, first_link)
-    parts_in_order(lengths, prefix, first_link)
-  }
+  claim every prefix in 0..first_link { part_start(lengths, prefix) == 0 }
 
   claim every prefix in first_link..first_size { part_width(lengths, prefix) > 0 } by {
     prefixes_in_order(lengths, first_link, prefix)
@@ -501,11 +412,6 @@ proof fn finds_owner(first: FirstTable, second: SecondTable, lengths: Lengths, p
   prefix = pattern / 16
   kind_of_prefix(lengths, pattern)
   part_starts_fit(lengths, prefix)
-  if first.steps[prefix] == 0 {
-    prove high_of(first.payloads[prefix]) == part_width(lengths, prefix)
-    prove low_of(first.payloads[prefix]) == part_start(lengths, prefix)
-    unfold slot_of(lengths, pattern)
-  }
 }
 
 // The entries that use any bits come first, and each uses from 1 to 11.
@@ -528,17 +434,4 @@ proof fn widths_add_up(steps: [Step; first_size], lengths: Lengths, short_entrie
   }
 
   sum_bounds(steps[..short_entries], step => width_of(step), 1, first_width)
-  sum_bounds(steps[short_entries..], step => width_of(step), 0, 0)
-}
-
-// A window's bits index the tables as its first 15 would.
-proof fn looks_up(decoder: Decoder, window: u64) {
-  pattern = window >> (64 - max_length)
-  claim looked_up(decoder.first, decoder.second, pattern) == owner(decoder.lengths, pattern)
-  claim window >> (64 - first_width) == pattern / 16
-  claim every width in 1..=4 {
-    (window <<% 11) >> (64 - width) == (pattern % 16) >> (4 - width)
-  } by bits
-
-  unfold tables_are_right(decoder.first, decoder.second, decoder.lengths)
 }

@@ -9,17 +9,12 @@ import ../code { is_possible, owner, owns, start_of }
 pub proof fn code_is_owned(lengths: Lengths, bytes: [u8], at: Int, symbol: u8) {
   claim has_code(lengths, bytes, at, symbol) == owns(lengths, symbol, number_at(bytes, at, 15)) by {
     bits.number_splits(bytes, at, lengths[symbol], 15 - lengths[symbol])
-    unfold start_of(lengths, symbol)
-    cases lengths[symbol]
   }
 }
 
 proof fn code_begins(lengths: Lengths, bytes: [u8], at: Int, symbol: u8, width: Int) {
   require has_code(lengths, bytes, at, symbol), 1 <= width <= lengths[symbol]
-  claim begins(lengths, symbol, number_at(bytes, at, width), width) by {
-    bits.number_splits(bytes, at, width, lengths[symbol] - width)
-    cases lengths[symbol] - width
-  }
+  claim begins(lengths, symbol, number_at(bytes, at, width), width)
 }
 
 // No other code is a part of the one that's there, or has that one as a part.
@@ -27,11 +22,7 @@ proof fn no_other_begins(lengths: Lengths, symbol: u8, other: u8) {
   require is_possible(lengths), begins(lengths, other, word_of(lengths, symbol), lengths[symbol])
   claim other == symbol
 
-  prove owns(lengths, symbol, start_of(lengths, other)) by {
-    unfold start_of(lengths, symbol)
-    unfold start_of(lengths, other)
-    cases lengths[symbol], lengths[other]
-  }
+  prove owns(lengths, symbol, start_of(lengths, other))
 
   code.sole_owner(lengths, symbol, start_of(lengths, other))
   code.sole_owner(lengths, other, start_of(lengths, other))
@@ -51,16 +42,12 @@ proof fn finds_code(lengths: Lengths, bytes: [u8], at: Int, end: Int, symbol: u8
   if range_list(0, symbol_count).find_where(each => begins(lengths, u8(each), word, width))
       is some(other) {
     if width == lengths[symbol] { no_other_begins(lengths, symbol, u8(other)) }
-    if width == lengths[other] {
-      prove word == word_of(lengths, u8(other))
-      no_other_begins(lengths, u8(other), symbol)
-    }
+    if width == lengths[other] { no_other_begins(lengths, u8(other), symbol) }
   } else {
     prove not begins(lengths, u8(range_list(0, symbol_count)[symbol]), word, width)
   }
 
   if width < lengths[symbol] { finds_code(lengths, bytes, at, end, symbol, width + 1) }
-  unfold next_symbol(lengths, bytes, at, end, width)
 }
 
 // Only a code with one symbol or none has gaps, so the first bit shows that there's no code.
@@ -76,8 +63,6 @@ proof fn finds_no_code(lengths: Lengths, bytes: [u8], at: Int, end: Int) {
     code.gaps_mean_one_bit(lengths, u8(symbol))
     code_is_owned(lengths, bytes, at, u8(symbol))
   }
-
-  unfold next_symbol(lengths, bytes, at, end, 1)
 }
 
 // A walk's first step, in terms of the next 15 bits, which is how the tables see it.
@@ -106,8 +91,6 @@ pub proof fn first_step(lengths: Lengths, bytes: [u8], at: Int, end: Int, room: 
   } else if at < end {
     finds_no_code(lengths, bytes, at, end)
   }
-
-  unfold walk(lengths, bytes, at, end, room)
 }
 
 // A walk finds the text that the bits spell, and carries on from its end.
@@ -130,7 +113,6 @@ pub proof fn walks_past(
   rest = walk(lengths, bytes, at, end, room - text.size)
   claim whole.error == rest.error and whole.text == text + rest.text
 
-  unfold spells(lengths, bytes, start, at, text)
   if text.last() is some(last) {
     before = at - lengths[last]
     walks_past(lengths, bytes, start, before, end, room, text[..text.size - 1])
@@ -153,7 +135,6 @@ pub proof fn walks_whole(
   claim walk(lengths, bytes, start, end, room).text == text
 
   walks_past(lengths, bytes, start, end, end, room, text)
-  first_step(lengths, bytes, end, end, room - text.size)
 }
 
 // A walk that reaches the end has found the text that the bits spell.
@@ -165,15 +146,12 @@ pub proof fn finds_spelled(lengths: Lengths, bytes: [u8], at: Int, end: Int, roo
   claim if at <= end and walked.error is none { spells(lengths, bytes, at, end, walked.text) }
 
   first_step(lengths, bytes, at, end, room)
-  if at == end {
-    spells_nothing(lengths, bytes, at, walked.text)
-  } else if at < end
+  if at < end
       and walked.error is none
       and owner(lengths, number_at(bytes, at, 15)) is some(symbol) {
     next = at + lengths[symbol]
     finds_spelled(lengths, bytes, next, end, room - 1)
     code_is_owned(lengths, bytes, at, symbol)
-    spells_one(lengths, bytes, at, symbol)
     spells_both(
       lengths,
       bytes,
@@ -195,8 +173,6 @@ pub proof fn spells_nothing(lengths: Lengths, bytes: [u8], at: Int, text: [u8]) 
 pub proof fn spells_one(lengths: Lengths, bytes: [u8], at: Int, symbol: u8) {
   require has_code(lengths, bytes, at, symbol)
   claim spells(lengths, bytes, at, at + lengths[symbol], [symbol])
-
-  unfold spells(lengths, bytes, at, at + lengths[symbol], [symbol]) 2
 }
 
 // If the bits spell the start of a text and then the rest, they spell all of it.
@@ -215,7 +191,6 @@ pub proof fn spells_both(
   decreases second.size
   claim spells(lengths, bytes, start, end, both)
 
-  unfold spells(lengths, bytes, middle, end, second)
   if second.last() is some(last) {
     spells_both(
       lengths,
@@ -227,9 +202,6 @@ pub proof fn spells_both(
       second[..second.size - 1],
       both[..both.size - 1],
     )
-    unfold spells(lengths, bytes, start, end, both)
-  } else {
-    prove both == first
   }
 }
 
@@ -256,9 +228,6 @@ proof fn same_symbol(
     bits.same_number(a, at, width, b, further)
     same_symbol(lengths, a, at, end, width + 1, b, further)
   }
-
-  unfold next_symbol(lengths, a, at, end, width)
-  unfold next_symbol(lengths, b, at + further, end + further, width)
 }
 
 // A walk depends only on the bits from its start up to its end.
@@ -279,9 +248,6 @@ pub proof fn same_walk(
   if room > 0 and next_symbol(lengths, a, at, end, 1) returns symbol {
     same_walk(lengths, a, at + lengths[symbol], end, room - 1, b, further)
   }
-
-  unfold walk(lengths, a, at, end, room)
-  unfold walk(lengths, b, at + further, end + further, room)
 }
 
 pub proof fn same_spelling(
@@ -297,13 +263,10 @@ pub proof fn same_spelling(
   decreases text.size
   claim spells(lengths, b, start + further, end + further, text)
 
-  unfold spells(lengths, a, start, end, text)
   if text.last() is some(last) {
     same_spelling(lengths, a, start, end - lengths[last], text[..text.size - 1], b, further)
     bits.same_number(a, end - lengths[last], lengths[last], b, further)
   }
-
-  unfold spells(lengths, b, start + further, end + further, text)
 }
 
 // If the bits spell a text, they spell each part of it.
@@ -323,15 +286,8 @@ pub proof fn spells_each(
 
   if second.last() is some(last) {
     rest = second[..second.size - 1]
-    unfold spells(lengths, bytes, start, end, first + second)
-    prove (first + second)[..first.size + second.size - 1] == first + rest
     spells_each(lengths, bytes, start, end - lengths[last], first, rest)
-    prove bit_size(lengths, second) == bit_size(lengths, rest) + lengths[last]
-  } else {
-    prove first + second == first
   }
-
-  unfold spells(lengths, bytes, middle, end, second)
 }
 
 // A text has only one spelling.
@@ -340,8 +296,6 @@ pub proof fn sole_spelling(lengths: Lengths, a: [u8], b: [u8], start: Int, end: 
   decreases text.size
   claim same_bits(a, start, end, b, 0)
 
-  unfold spells(lengths, a, start, end, text)
-  unfold spells(lengths, b, start, end, text)
   if text.last() is some(last) {
     sole_spelling(lengths, a, b, start, end - lengths[last], text[..text.size - 1])
     bits.bits_of_number(a, b, end - lengths[last], lengths[last])

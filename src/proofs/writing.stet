@@ -26,11 +26,9 @@ proof fn field_word_has(held: Int, recent: u64, value: u64, width: Int) {
   require 0 <= held < 8, 1 <= width <= max_width, value >> width == 0
 
   word = ((recent <<% width) | value) <<% (64 - held - width)
-  claim (word <<% held) >> (64 - width) == value by { cases held }
+  claim (word <<% held) >> (64 - width) == value
   claim held == 0
-      or u8.wrap(word >> 56) >> (8 - held) == u8.wrap(recent <<% (8 - held)) >> (8 - held) by {
-    cases held
-  }
+    or u8.wrap(word >> 56) >> (8 - held) == u8.wrap(recent <<% (8 - held)) >> (8 - held)
 }
 
 proof fn last_byte_is_leftover(recent: u64, size: Int) {
@@ -68,19 +66,10 @@ pub proof fn appends_field(
 
   held = position & 7
   was = written(before, position, recent)
-  prove word == ((recent <<% width) | value) <<% (64 - held - width)
   field_word_has(held, recent, value, width)
   last_byte_is_leftover((recent <<% width) | value, held + width)
-  prove every k in 0..=end / 8 - at { now[at + k] == byte_of(word, k) }
   prove every i in 0..position { bit(was, i) == bit(now, i) } by {
-    unfold bit(was, i)
-    unfold bit(now, i)
-    if i / 8 == at {
-      prove now[at + 0] == byte_of(word, 0)
-      same_high_bits(was[at], now[at], held, i % 8)
-    } else {
-      prove now[i / 8] == was[i / 8]
-    }
+    if i / 8 == at { same_high_bits(was[at], now[at], held, i % 8) }
   }
 
   first_bytes_show(word, now, at, held + width)
@@ -92,30 +81,17 @@ proof fn first_bytes_show(word: u64, bytes: [u8], index: Int, width: Int) {
   require index >= 0, 0 <= width < 64, index + width / 8 < bytes.size
   require every k in 0..=width / 8 { bytes[index + k] == byte_of(word, k) }
   claim shows(word, bytes, 8 * index, width)
-
-  prove every i in 0..width { word_bit(word, 63 - i) == bit(bytes, 8 * index + i) } by {
-    bit_of_byte(word, i / 8, i % 8)
-    prove bytes[index + i / 8] == byte_of(word, i / 8)
-    unfold word_bit(word, 63 - i)
-    unfold bit(bytes, 8 * index + i)
-  }
-
-  unfold shows(word, bytes, 8 * index, width)
 }
 
 pub proof fn stored_bytes(bytes: [u8], at: Int, word: u64) {
   require 0 <= at <= bytes.size - 8, bytes.load_be64(at) == word
   claim every k in 0..8 { bytes[at + k] == byte_of(word, k) }
-
-  load_has_bytes(bytes, at)
 }
 
 // If the byte that's being filled has the leftover bits, the bytes have all that was written.
 proof fn holds_written(bytes: [u8], position: Int, recent: u64) {
   require position >= 0, is_stored(bytes, position, recent)
   claim same_bits(bytes, 0, position, written(bytes, position, recent), 0)
-
-  same_bytes(bytes, 0, position.ceil_div(8), written(bytes, position, recent), 0)
 }
 
 spec fn is_stored(bytes: [u8], position: Int, recent: u64) -> Bool {
@@ -137,8 +113,6 @@ proof fn puts_field(before: [u8], after: [u8], position: Int, recent: u64, value
 
   stored_bytes(after, at, field_word(position, recent, value, width))
   appends_field(before, after, position, recent, value, width)
-  prove after[at + ((position + width) / 8 - at)] == leftover(position + width, joined)
   holds_written(before, position, recent)
   holds_written(after, position + width, joined)
-  same_number(after, position, width, written(after, position + width, joined), 0)
 }

@@ -1,4 +1,5 @@
 import random
+import tasks
 
 fn read_copy(reader: Reader, number: Int) -> List<u8> fails ReadError {
   var buffer = List.filled(reader.longest, u8(0))
@@ -156,6 +157,23 @@ test "an impossible header is refused" {
   expect open(with_number(small_pack(), longest_at, 10)) fails :bad_header
   expect open(with_number(small_pack(), count_at, (1 << 56) - 1)) fails :bad_index
   expect open(with_number(small_pack(), bit_count_at, (1 << 56) - 1)) fails :truncated
+}
+
+// Shows a caption as README.md does, on a guide that has 32 KB to spare.
+fn show_on_small_guide(packed: [u8]) -> Text {
+  tasks.isolated(limits: tasks.Limits { memory: 32_000 }, () => {
+    read_copy(open(packed), 0).utf8_lossy()
+  })
+}
+
+test "a flipped bit in the longest size doesn't run a small guide out of memory" {
+  caption = "Bronze mirror, cast about 300 BC and found in a well."
+  var packed = pack(List.filled_by(5000, _ => caption.bytes))
+  expect show_on_small_guide(packed) == caption
+
+  // This adds 2^20 bytes.
+  flip(edit packed[longest_at..], 43)
+  expect show_on_small_guide(packed) fails OpenError.bad_header
 }
 
 test "impossible code lengths are refused" {

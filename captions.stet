@@ -400,6 +400,9 @@ pub fn open(packed: [u8]) -> Reader fails OpenError {
     result.longest <= 8 * packed.size and result.count <= 8 * packed.size
   }
 
+  // Nor can a large one ask for more bytes than any one of its captions has bits.
+  claim if succeeds { could_have_caption_of(packed, result.longest) }
+
   if not packed.starts_with(magic) { fail :not_a_pack }
   if packed.size < header_size { fail :truncated }
   count = Position.of(packed.load_be64(count_at)) else fail :bad_header

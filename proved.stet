@@ -31,6 +31,43 @@ pub fn knows_sizes(collection: [[u8]]) -> (Size, Size) {
   (reader.count, reader.longest)
 }
 
+// Whatever the header's longest size is changed to, a guide isn't asked for a buffer of more than
+// 15 times the size that it needs, however many captions there are.
+pub fn asks_for_little(collection: [[u8]], damaged_size: u64) -> Size {
+  require collection.sum(caption => caption.size) < size_limit
+  spec longest = collection.map(caption => caption.size).max() else 0
+  claim if succeeds { result <= 15 * longest }
+
+  var packed = captions.pack(collection)
+  prove every number in 0..collection.size {
+    boundary_in(packed, number + 1) - boundary_in(packed, number) <= 15 * longest
+  } by {
+    takes_few_bits(packed, number, collection[number])
+  }
+
+  spec intact = packed
+  packed.store_be64(12, damaged_size)
+  proof same_boundaries(intact, packed)
+  captions.open(packed).longest
+}
+
+proof fn takes_few_bits(packed: [u8], number: Int, caption: [u8]) {
+  require is_pack(packed)
+  require caption_in(packed, number, caption.size) returns text and text == caption
+
+  (start, end) = (boundary_in(packed, number), boundary_in(packed, number + 1))
+  claim end - start <= 15 * caption.size
+
+  room = min(caption.size, captions.longest_in(packed))
+  walk.finds_spelled(lengths_in(packed), coded_in(packed), start, end, room)
+}
+
+proof fn same_boundaries(a: [u8], b: [u8]) {
+  require a.size == b.size, a.size >= 156, a[..12] == b[..12], a[20..] == b[20..]
+  claim captions.count_in(a) == captions.count_in(b)
+  claim every number: Int { boundary_in(a, number) == boundary_in(b, number) }
+}
+
 // However damaged a pack is, a read never gives text whose codes aren't exactly the bits between
 // the caption's bounds.
 pub fn stays_in_bounds(packed: [u8], number: Int, edit buffer: [u8]) -> Size {

@@ -18,6 +18,14 @@ pub spec fn is_pack(packed: [u8]) -> Bool {
     and boundary_in(packed, count) == bit_count
 }
 
+// Whether the index gives some caption enough bits for that many bytes, which each take at least
+// one.
+pub spec fn could_have_caption_of(packed: [u8], size: Int) -> Bool {
+  size == 0 or any number in 0..count_in(packed) {
+    boundary_in(packed, number + 1) - boundary_in(packed, number) >= size
+  }
+}
+
 // One caption, as a walk of the code one bit at a time finds it, for a buffer of the given size.
 pub spec fn caption_in(packed: [u8], number: Int, buffer_size: Int) -> [u8] fails ReadError {
   require is_pack(packed)

@@ -385,7 +385,7 @@ pub type Reader {
   claim @boundaries.is_of(index_in(@packed), @bit_count)
   claim @tables.lengths == lengths_in(@packed)
 
-// Checks the header and builds the tables. It takes the same time for any number of captions, so
+// Checks the header against the index, and builds the tables. It doesn't look at the coded text, so
 // damage to one caption is only found when that one is read.
 pub fn open(packed: [u8]) -> Reader fails OpenError {
   claim never allocates
@@ -423,6 +423,9 @@ pub fn open(packed: [u8]) -> Reader fails OpenError {
   if index_at >= packed.size { fail :truncated }
   boundaries = Index.open(packed[index_at..], count + 1, bit_count) else fail :bad_index
   if boundaries.position(0) != 0 or boundaries.position(count) != bit_count { fail :bad_index }
+
+  // The caller will make a buffer of this size, so one caption alone has to have that many bits.
+  if longest > 0 and not boundaries.has_gap_of(longest) { fail :bad_header }
 
   coded = packed[header_size..index_at]
   tables = Decoder(shared_code)

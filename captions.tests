@@ -176,6 +176,14 @@ test "a flipped bit in the longest size doesn't run a small guide out of memory"
   expect show_on_small_guide(packed) fails OpenError.bad_header
 }
 
+test "the longest size has to fit in one caption's bits, wherever that caption is" {
+  // With a lone symbol, a caption has just as many bits as bytes.
+  at = each(0, 30, 31, 32, 63)
+  packed = pack(List.filled_by(64, number => if number == at { "aaaaa".bytes } else { "aa".bytes }))
+  expect open(packed).longest == 5
+  expect open(with_number(packed, longest_at, 6)) fails :bad_header
+}
+
 test "impossible code lengths are refused" {
   b_and_c = lengths_at + 0x62 / 2
   expect open(with_byte(small_pack(), b_and_c, 0x12)) fails :oversubscribed_code

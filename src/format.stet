@@ -5,7 +5,7 @@ part of captions
 
 pub type Length = lengths.Length
 
-// Whether the bytes have a possible header, and the size and the ends of the index that it implies.
+// Whether the bytes have a possible header, and an index that agrees with it.
 pub spec fn is_pack(packed: [u8]) -> Bool {
   if packed.size < header_size or packed[..4] != "PCC1" { return false }
   count = count_in(packed)
@@ -16,6 +16,7 @@ pub spec fn is_pack(packed: [u8]) -> Bool {
     and index.is_index(index_in(packed), count + 1, bit_count)
     and boundary_in(packed, 0) == 0
     and boundary_in(packed, count) == bit_count
+    and could_have_caption_of(packed, longest_in(packed))
 }
 
 // Whether the index gives some caption enough bits for that many bytes, which each take at least

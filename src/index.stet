@@ -209,6 +209,18 @@ pub fn Index.position(self, number: Size) -> Int {
   bits.field(@blocks, block_at, @widths.base) + bits.field(@blocks, offset_at, @widths.offset)
 }
 
+// Whether some position is at least that far beyond the one before it. It stops at the first.
+pub fn Index.has_gap_of(self, least: Size) -> Bool {
+  claim never panics
+  claim result == any n in 0..@size - 1 { @position(n + 1) - @position(n) >= least }
+
+  for number in 0..@size - 1 {
+    if @position(number + 1) - @position(number) >= least { return true }
+  }
+
+  false
+}
+
 type Widths { base: Width, offset: Width }
 
 fn Widths.bit_count(self, size: Size) -> Int { size.ceil_div(block_size) * @base + size * @offset }

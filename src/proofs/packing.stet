@@ -549,6 +549,7 @@ proof fn makes_pack(
     lengths_in(packed) == code_lengths
   require code.is_possible(code_lengths), captions.size < 1 << 56
   require longest <= text_of(captions).size, every caption in captions { caption.size <= longest }
+  require longest == 0 or any caption in captions { caption.size == longest }
   require bit_count == bit_size(code_lengths, text_of(captions)), index_at <= packed.size
   require spells(code_lengths, packed[header_size..index_at], 0, bit_count, text_of(captions))
   require index.holds(packed[index_at..], bit_count, positions)
@@ -562,4 +563,23 @@ proof fn makes_pack(
   }
 
   prove boundary_in(packed, 0) == 0 and boundary_in(packed, captions.size) == bit_count
+  if captions.find_where(caption => caption.size == longest) is some(number) {
+    takes_a_bit_each(packed[header_size..index_at], captions, code_lengths, number)
+    prove boundary_in(packed, number + 1) - boundary_in(packed, number) >= longest
+  }
+}
+
+// A caption's codes take at least a bit for each of its bytes.
+proof fn takes_a_bit_each(coded: [u8], captions: [[u8]], code_lengths: Lengths, number: Int) {
+  bit_count = bit_size(code_lengths, text_of(captions))
+
+  require 0 <= number < captions.size, spells(code_lengths, coded, 0, bit_count, text_of(captions))
+
+  (before, through) = (text_of(captions[..number]), text_of(captions[..number + 1]))
+  end = bit_size(code_lengths, through)
+  claim end - bit_size(code_lengths, before) >= captions[number].size
+
+  counting.next_caption(captions, number)
+  walk.spells_each(code_lengths, coded, 0, bit_count, through, text_of(captions[number + 1..]))
+  walk.spells_each(code_lengths, coded, 0, end, before, captions[number])
 }

@@ -197,6 +197,7 @@ fn best_code(part_counts: [Counts], parts: ProofOnly<List<[[u8]]>>) -> Code {
         bit_size(chosen, text) <= bit_size(other, text)
       }
     } by {
+      // Any rival for the text is a rival for its counts, and takes as many bits.
       covers_text(counts, text, other)
       counts_give_size(counts, text, other)
       prove lengths.can_encode(other, counts, max_length)

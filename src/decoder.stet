@@ -392,6 +392,8 @@ fn Decoder.decode_plainly(
   // beyond its own.
   while limit - at >= 64 and output.size - written >= 2 * lookups_per_load {
     invariant advances(@lengths, bytes, done.at, had, at, output[..written])
+
+    // One byte after the symbols may have been stored to, but only if another is still to come.
     invariant is_untouched(output, old output, written + Int(at < limit))
     decreases output.size - written
 

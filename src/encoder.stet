@@ -161,7 +161,6 @@ inline fn Encoder.put_caption(self, caption: [u8], edit cursor: Cursor, edit out
   claim cursor.has_added(output, old cursor, old output, @lengths, caption)
 
   var done = 0
-  proof adds_nothing(cursor, output, output, @lengths, caption[..0])
   while done < caption.size {
     // The cursor and the output have gained the codes of just the bytes that are done.
     invariant 0 <= done <= caption.size
@@ -212,7 +211,6 @@ inline fn Encoder.put_pairs(self, bytes: [u8], edit cursor: Cursor, edit output:
 
   pairs = @pairs[..]
   var done = 0
-  proof adds_nothing(cursor, output, output, @lengths, bytes[..0])
   while done <= bytes.size - 8 and cursor.at() <= output.size - 8 {
     // The widths are added up in the low byte of the entries' total.
     proof looks_up_pair(@lengths, pairs, bytes, done)
@@ -303,11 +301,7 @@ inline fn Encoder.put_singles(self, bytes: [u8], edit cursor: Cursor, edit outpu
     output.store_be64(at, word)
     proof bits.stored_bytes(output, at, word)
   } else {
-    for i in 0..cursor.at() - at {
-      invariant every k in 0..i { output[at + k] == byte_of(word, k) }
-
-      output[at + i] = u8.wrap(word >> (56 - 8 * i))
-    }
+    for i in 0..cursor.at() - at { output[at + i] = u8.wrap(word >> (56 - 8 * i)) }
   }
 
   proof adds_field(cursor, output, old cursor, old output, @lengths, joined, width, bytes[..done])

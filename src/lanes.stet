@@ -325,6 +325,8 @@ inline fn Decoder.run_round(self, k: Int, edit lane: Lane, copies: Buffer, edit 
   for lookup in 0..lookups_per_load {
     invariant 0 <= count <= max_count - 2 * (lookups_per_load - lookup)
     invariant 0 <= steps <= 255 * lookup and steps % 64 <= first_width * lookup
+
+    // The window still has enough of the lane's next bits for the lookups that are left.
     invariant shows(window, copies, base + at + steps % 64, 57 - first_width * lookup)
 
     prefix = window >> @prefix_shift

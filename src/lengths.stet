@@ -200,6 +200,8 @@ fn with_packages(coins: [Int], deeper: [Item]) -> List<Item> {
     invariant at == 0
       or packages == deeper.size / 2
       or items[at - 1].cost <= package_cost(deeper, packages)
+
+    // Each item so far is the next coin or the next package, so none has been skipped.
     invariant every i in 0..at {
       is_next(items[i], coins, i - packages_in(items, i), deeper, packages_in(items, i))
     }

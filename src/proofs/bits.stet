@@ -37,11 +37,6 @@ pub proof fn load_shows(bytes: [u8], index: Int, skipped: Int) {
   shifted_shows(bytes.load_be64(index), bytes, 8 * index, 64, skipped, 57)
 }
 
-proof fn shifted_bit(word: u64, shift: Int, i: Int) {
-  require 0 <= shift <= i < 64
-  claim word_bit(word <<% shift, i) == word_bit(word, i - shift)
-}
-
 // Shifting a window moves it along the bits, and leaves it showing fewer.
 pub proof fn shifted_shows(window: u64, bytes: [u8], at: Int, width: Int, shift: Int, left: Int) {
   require shows(window, bytes, at, width), 0 <= shift < 64, 0 <= left <= width - shift
@@ -49,8 +44,6 @@ pub proof fn shifted_shows(window: u64, bytes: [u8], at: Int, width: Int, shift:
 
   prove every i in 0..left {
     word_bit(window <<% shift, 63 - i) == bit(bytes, at + shift + i)
-  } by {
-    shifted_bit(window, shift, 63 - i)
   }
 }
 

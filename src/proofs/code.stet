@@ -126,10 +126,6 @@ proof fn owned_below(lengths: Lengths, pattern: Int, length: Length, symbol: Int
 pub proof fn gaps_mean_one_bit(lengths: Lengths, symbol: u8) {
   require is_possible(lengths)
   claim all_taken(lengths) == 32_768 or lengths[symbol] <= 1
-
-  if all_taken(lengths) != 32_768 and lengths[symbol] > 1 {
-    prove every length in lengths.without(symbol) { length == 0 }
-  }
 }
 
 // A higher pattern begins with a code that's at least as long, unless the code has gaps.

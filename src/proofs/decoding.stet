@@ -64,7 +64,6 @@ proof fn prefix_spells(lengths: Lengths, bytes: [u8], at: Int, step: Step, paylo
     rest = number_at(bytes, middle, first_width - lengths[first])
     prove prefix - start_of(lengths, first) / 16 == rest
     short_code(lengths, rest << lengths[first], second)
-    bits.number_splits(bytes, middle, lengths[second], first_width - width_of(step))
     prove has_code(lengths, bytes, middle, second)
   }
 }

@@ -146,8 +146,6 @@ proof fn pair_entry(
       [second_byte],
     )
   }
-
-  prove is_entry(lengths, entry, [first_byte, second_byte])
 }
 
 // Adds an entry to a field, which only means anything while it's narrow enough.

@@ -56,19 +56,12 @@ proof fn fields_of(blocks: [u8], widths: Widths, number: Int) {
       + number_at(blocks, bits_for(number + 1, widths) - widths.offset, widths.offset)
 }
 
-proof fn more_take_more(fewer: Int, more: Int, widths: Widths) {
-  require 0 <= fewer <= more
-  claim 0 <= bits_for(fewer, widths) <= bits_for(more, widths)
-}
-
 // The positions depend only on their own bits.
 proof fn same_positions(a: [u8], b: [u8], widths: Widths, positions: [Position]) {
   require has_positions(a, widths, positions),
     same_bits(a, 0, bits_for(positions.size, widths), b, 0)
   claim every n in 0..positions.size {
     position_in_blocks(b, widths.base, widths.offset, n) == positions[n]
-  } by {
-    more_take_more(n + 1, positions.size, widths)
   }
 }
 
@@ -93,7 +86,6 @@ proof fn blocks_join(a: [u8], first: [Position], b: [u8], second: [Position], wi
     n = m - first.size
     fields_of(b, widths, n)
     fields_of(a + b, widths, m)
-    after_whole_pieces(first.size, n + 1, widths)
     bits.same_number(b, block_start(n, widths), widths.base, a + b, 8 * a.size)
     bits.same_number(b, bits_for(n + 1, widths) - widths.offset, widths.offset, a + b, 8 * a.size)
   }

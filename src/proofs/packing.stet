@@ -20,8 +20,6 @@ proof fn next_part(parts: [[[u8]]], k: Int) {
   claim joined(parts[..k + 1]) == joined(parts[..k]) + parts[k]
   claim text_before(parts, k + 1) == text_before(parts, k) + text_of(parts[k])
   claim text_of(joined(parts)) == text_before(parts, k + 1) + text_of(joined(parts[k + 1..]))
-
-  prove joined(parts) == joined(parts[..k + 1]) + joined(parts[k + 1..])
 }
 
 proof fn no_parts_or_all(parts: [[[u8]]]) {
@@ -340,7 +338,6 @@ proof fn blank_before(
       blank_before(coded, leftovers, parts, starts, code_lengths, k + 1, at)
     } else {
       own = bytes_of_part(coded, starts, k) + [leftovers[k]]
-      unfold is_encoding(own, starts[k] % 8, code_lengths, text_of(parts[k]))
       prove bit(own, at % 8) == 0
     }
   }
@@ -405,7 +402,6 @@ proof fn joins_part(
     and is_encoding(own, start % 8, code_lengths, text_of(parts[k]))
 
   part_fits(starts, parts, code_lengths, k)
-  unfold is_joined(before, apart, start, text_before(parts, k), code_lengths)
   prove every at in 0..start { bit(before, at) == bit(after, at) } by {
     ors_leftover(before, after, own, start, end, at)
   }

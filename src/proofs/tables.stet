@@ -174,7 +174,6 @@ proof fn kind_of_prefix(lengths: Lengths, pattern: Int) {
 
   if short_owner(lengths, prefix) is some(symbol) {
     short_block(lengths, symbol)
-    code.sole_owner(lengths, symbol, pattern)
     code.sole_owner(lengths, symbol, 16 * prefix + 15)
   }
 
@@ -258,7 +257,6 @@ proof fn next_part_has_codes(lengths: Lengths, prefix: Int, entries: Int) {
     next_part_has_codes(lengths, prefix, entries - 1)
     stride = 16 >> part_width(lengths, prefix)
     pattern = 16 * (prefix + 1) + (entries - 1) * stride
-    prove 16 * (prefix + 1) <= pattern < 16 * (prefix + 2)
     code.longer_after(lengths, 16 * prefix + 15, pattern)
     prove owner(lengths, pattern) is some(symbol)
       and lengths[symbol] >= first_width + part_width(lengths, prefix)

@@ -113,6 +113,5 @@ proof fn puts_field(before: [u8], after: [u8], position: Int, recent: u64, value
 
   stored_bytes(after, at, field_word(position, recent, value, width))
   appends_field(before, after, position, recent, value, width)
-  holds_written(before, position, recent)
   holds_written(after, position + width, joined)
 }

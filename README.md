@@ -25,14 +25,16 @@ fn main() {
 | `reader.count`, `reader.longest` | How many captions there are, and the size of a buffer that holds any of them. |
 | `reader.read(number, edit buffer)` | Decodes a caption into the buffer, and returns its size. It fails with a `ReadError` for an unknown number, too small a buffer, or a caption that runs past its bounds or has bits that aren't a code. A read that fails may have written to the buffer. |
 
-There's no checksum, so damage that leaves a caption well formed gives wrong text. demo/main.stet is a tiny audio guide: build it with `stet build demo/main.stet -o tmp/demo`, and run `tmp/demo`.
+There's no checksum, so a flipped bit in the coded text or the index usually gives wrong text, and not an error. A pack that you didn't make can have a `longest` of up to eight times its own size, so check that before you allocate, or read into a fixed buffer.
+
+demo/main.stet is a tiny audio guide: build it with `stet build demo/main.stet -o tmp/demo`, and run `tmp/demo`.
 
 `stet add`, and your program's first proof or release, each check this package's proofs again. That takes one to three minutes on four cores, and the results are then cached. Running and building don't wait for it.
 
 ## How it works
 - **The code** is the smallest with no word over 15 bits, found by package-merge. Only its lengths are stored, in a header of 156 bytes. The format is at the top of captions.stet.
-- **The index** has a position for every 32 captions and a short offset for each, which is about two bytes a caption. It finds any caption in constant time.
-- **The packer** counts and encodes two bytes at a time, in parts of about a megabyte. A part's counts say where the next one starts, so each is written straight to its place. It needs 128 KB of stack on each thread.
+- **The index** has a position for every 32 captions and a short offset for each, which is about two bytes a caption. It finds any caption in constant time. `open` reads it up to the first caption with enough bits for `longest`, which in prose is one of the first few.
+- **The packer** counts and encodes two bytes at a time, in parts of about a megabyte. A part's counts say where the next one starts, so each is written straight to its place. It uses about 145 KB of stack on each thread.
 - **The decoder** looks up 11 bits at a time, which gives one or two bytes. Longer codes go through a second table.
 - **A read** decodes four stretches of the caption side by side, in about 3 KB of stack. Three of them guess where a code starts, and a guess is only used if the stretch before it ends exactly there (src/lanes.stet).
 
@@ -47,9 +49,11 @@ These are proved of the tuned code that runs, with its tables, its four stretche
 - **A read agrees with the bit-by-bit walk** of the canonical code, on any pack that opens, however damaged. It gives the same text, or fails for the same reason. If it succeeds, it leaves the rest of the buffer alone.
 - **A caption that runs past its bounds is refused.** The codes of any text that a read gives are exactly the bits between that caption's bounds, and those are inside the coded text.
 - **Captions keep apart.** Whatever happens to the other captions' coded bits, the pack still opens and this caption reads the same. That doesn't cover damage to the header or the index.
-- **`open` accepts exactly the well-formed packs.** Those have possible sizes in the header, an index of the right size whose first and last positions are the coded text's ends, and lengths that make a complete code, a lone one-bit code or no code at all. Neither `count` nor `longest` can be more than the pack's size in bits.
+- **`open` accepts exactly the well-formed packs.** Those have possible sizes in the header, an index of the right size whose first and last positions are the coded text's ends, and lengths that make a complete code, a lone one-bit code or no code at all. Unless `longest` is 0, the index has to give some caption at least that many bits.
+- **A damaged longest size can't ask for a vast buffer.** If nothing else has changed, the pack is refused, or `longest` is at most 15 times the real size. In any pack, neither `count` nor `longest` can be more than the pack's size in bits.
 - **`read` reports an unknown number** exactly when it's out of range, and never calls a buffer of `longest` bytes too small.
-- **Nothing panics or hangs.** That holds for `open` and `read` on any bytes, and for `pack` on any collection within its limit. `open` and `read` never allocate.
+- **Nothing panics or hangs.** That holds for `open` and `read` on any bytes, and for `pack` on any collection within its limit.
+- **`open` and `read` never allocate.** The compiler checks this in the package's own native build. It isn't checked again in your program, or for JavaScript.
 
 The proofs take it that memory and stack don't run out, that Stet's standard library does what it claims, and that a parallel loop gives a plain loop's result.
 
@@ -59,7 +63,7 @@ The proofs take it that memory and stack don't run out, that Stet's standard lib
 ## What's only tested
 - Which `OpenError` a bad pack gets. That it's refused is proved.
 - A pack has the same bytes as a plain packer's, however it's divided into parts. A small one is worked by hand, and four full-size ones are those that the first version wrote.
-- The tables fit in 7 KiB.
+- The tables fit in 7 KiB, and the index takes about two bytes for a caption of ordinary size.
 - Packing and reading back 100,000 captions takes under three seconds (test/full_size.stet).
 - A new program can add the package with no warning of a panic or a hang, and release the example above. That's slow/importer.sh, which takes minutes and isn't run by `stet test`. Run it after you change a proof, since an importer's proofs can fail where the package's own pass.
 

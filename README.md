@@ -1,6 +1,6 @@
 # Pocket Caption Coder
 
-A Stet package that packs a collection of captions under one shared Huffman code, and reads back any one of them without touching the rest. Its decoding tables take 6,672 bytes, and neither opening a pack nor reading a caption allocates.
+A Stet package that packs a collection of captions under one shared Huffman code, and reads back any one of them without touching the rest. Its decoding tables take 3,616 bytes, and neither opening a pack nor reading a caption allocates.
 
 Add it to a program with `stet add PATH/TO/THIS/FOLDER museum/captions`, and then:
 
@@ -35,7 +35,7 @@ demo/main.stet is a tiny audio guide: build it with `stet build demo/main.stet -
 - **The code** is the smallest with no word over 15 bits, found by package-merge. Only its lengths are stored, in a header of 156 bytes. The format is at the top of captions.stet.
 - **The index** has a position for every 32 captions and a short offset for each, which is about two bytes a caption. It finds any caption in constant time. `open` reads it up to the first caption with enough bits for `longest`, which in prose is one of the first few.
 - **The packer** counts and encodes two bytes at a time, in parts of about a megabyte. A part's counts say where the next one starts, so each is written straight to its place. It uses about 145 KB of stack on each thread.
-- **The decoder** looks up 11 bits at a time, which gives one or two bytes. Longer codes go through a second table.
+- **The decoder** looks up 10 bits at a time, which gives one or two bytes. Longer codes go through a second table.
 - **A read** decodes four stretches of the caption side by side, in about 3 KB of stack. Three of them guess where a code starts, and a guess is only used if the stretch before it ends exactly there (src/lanes.stet).
 
 ## Speed
@@ -63,7 +63,7 @@ The proofs take it that memory and stack don't run out, that Stet's standard lib
 ## What's only tested
 - Which `OpenError` a bad pack gets. That it's refused is proved.
 - A pack has the same bytes as a plain packer's, however it's divided into parts. A small one is worked by hand, and four full-size ones are those that the first version wrote.
-- The tables fit in 7 KiB, and the index takes about two bytes for a caption of ordinary size.
+- The tables fit in 5 KiB, and the index takes about two bytes for a caption of ordinary size.
 - Packing and reading back 100,000 captions takes under three seconds (test/full_size.stet).
 - A new program can add the package with no warning of a panic or a hang, and release the example above. That's slow/importer.sh, which takes minutes and isn't run by `stet test`. Run it after you change a proof, since an importer's proofs can fail where the package's own pass.
 

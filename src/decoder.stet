@@ -1,10 +1,10 @@
 // Decodes a canonical code with two levels of tables.
 //
-// The first table is indexed by the next 11 bits, and gives the one or two codes that they begin
+// The first table is indexed by the next 10 bits, and gives the one or two codes that they begin
 // with. If they begin a longer code, it links to a part of the second table, which is indexed by as
 // many more bits as the longest such code needs.
 //
-// Eleven ones always find an entry that uses no bits, which is how lanes.stet stops a lane.
+// Ten ones always find an entry that uses no bits, which is how lanes.stet stops a lane.
 
 part lanes, proofs/tables, proofs/decoding, proofs/lanes
 
@@ -13,7 +13,7 @@ import ./code { Code }
 import ./lengths { Lengths, max_length, symbol_count }
 import ./walk { DecodeError }
 
-const first_width = 11
+const first_width = 10
 const first_size = 1 << first_width
 const max_second_width = max_length - first_width
 
@@ -48,7 +48,7 @@ fn high_of(payload: u16) -> u8 { u8(payload >> 8) }
 
 type SecondTable = [u8; second_size]
 
-// The tables take 6,144 + 272 + 256 = 6,672 bytes, whatever the code.
+// The tables take 3,072 + 288 + 256 = 3,616 bytes, whatever the code.
 pub type Decoder {
   first: FirstTable,
   second: SecondTable,
@@ -68,7 +68,7 @@ pub type Decoder {
 }
   claim @prefix_shift == 64 - first_width
   claim is_possible(@lengths) and tables_are_right(@first, @second, @lengths)
-  // A link is to a part of at most 16 entries.
+  // A link is to a part of at most 32 entries.
   claim every prefix in 0..first_size {
     @first.steps[prefix] != 0 or high_of(@first.payloads[prefix]) <= max_second_width
   }
@@ -315,7 +315,7 @@ fn FirstTable.add_barrier(edit self, code: Code, edit second: SecondTable) {
     looked_up(self, second, pattern) == owner(code.lengths, pattern)
   } by {
     finds_owner(old self, old second, code.lengths, pattern)
-    prefixes_in_order(code.lengths, pattern / 16, last)
+    prefixes_in_order(code.lengths, pattern / 32, last)
   }
 }
 
@@ -388,7 +388,7 @@ fn Decoder.decode_plainly(
 
   var at = done.at, written = done.written
 
-  // A pass uses at most 59 bits. So more symbols follow it, and overwrite any byte that it stored
+  // A pass uses at most 55 bits. So more symbols follow it, and overwrite any byte that it stored
   // beyond its own.
   while limit - at >= 64 and output.size - written >= 2 * lookups_per_load {
     invariant advances(@lengths, bytes, done.at, had, at, output[..written])

@@ -147,7 +147,10 @@ test "with a lone symbol or none, a bit that isn't a code is refused wherever it
 }
 
 test "a code can need more second entries than there are symbols" {
-  // The first needs 262 entries, which is the most that any code does.
+  // The first needs 278 entries.
+  wide = List.filled(235, Length(11)) + List.filled(5, Length(12)) + List.filled(9, Length(13))
+  expect_every_entry(lengths_of(wide + [14, 15, 15, 1, 2, 3, 7]))
+
   long: List<Length> = List.filled(183, Length(12)) + [13, 14] + List.filled(66, Length(15))
   expect_every_entry(lengths_of(long + [1, 2, 3, 4, 6]))
 
@@ -272,8 +275,8 @@ test "no entry takes a bit from a barrier that follows a code" (seed: u32) {
   }
 }
 
-test "the tables fit in a few kilobytes" {
-  // memory_size rounds up, as an allocator would. It counts any 6,672 bytes as 7 KiB.
+test "the tables fit in 5 KiB" {
+  // memory_size rounds up, as an allocator would. It counts any 3,616 bytes as 4 KiB.
   size = try memory_size(Decoder(Code(staircase(8))))
-  expect size <= 7 * 1024
+  expect size <= 5 * 1024
 }

@@ -32,7 +32,7 @@ proof fn short_code(lengths: Lengths, prefix: Int, symbol: u8) {
     unfold start_of(lengths, symbol)
   }
 
-  claim start_of(lengths, symbol) / 16
+  claim start_of(lengths, symbol) / 32
     == word_of(lengths, symbol) << (first_width - lengths[symbol])
 }
 
@@ -62,7 +62,7 @@ proof fn prefix_spells(lengths: Lengths, bytes: [u8], at: Int, step: Step, paylo
   if count_of(step) == 2 {
     middle = at + lengths[first]
     rest = number_at(bytes, middle, first_width - lengths[first])
-    prove prefix - start_of(lengths, first) / 16 == rest
+    prove prefix - start_of(lengths, first) / 32 == rest
     short_code(lengths, rest << lengths[first], second)
     prove has_code(lengths, bytes, middle, second)
   }

@@ -1,6 +1,6 @@
 // What each entry of the decoder's tables has to hold, and why the parts of the second table fit.
 //
-// A pattern is 15 bits, and its prefix is the first 11, so each prefix has 16 patterns.
+// A pattern is 15 bits, and its prefix is the first 10, so each prefix has 32 patterns.
 
 part of decoder
 
@@ -12,7 +12,7 @@ spec fn short_owner(lengths: Lengths, prefix: Int) -> u8? {
 
   claim if result is some(symbol) { 1 <= lengths[symbol] <= first_width }
 
-  symbol = try owner(lengths, 16 * prefix)
+  symbol = try owner(lengths, 32 * prefix)
   if lengths[symbol] <= first_width { symbol } else { none }
 }
 
@@ -22,7 +22,7 @@ spec fn part_width(lengths: Lengths, prefix: Int) -> Int {
 
   claim 0 <= result <= max_second_width
 
-  symbol = owner(lengths, 16 * prefix + 15) else return 0
+  symbol = owner(lengths, 32 * prefix + 31) else return 0
   max(Int(lengths[symbol]) - first_width, 0)
 }
 
@@ -45,7 +45,7 @@ spec fn part_start(lengths: Lengths, prefix: Int) -> Int {
 // Where the second table has the symbol for a pattern that begins with a long code.
 spec fn slot_of(lengths: Lengths, pattern: Int) -> Int {
   opaque
-  part_start(lengths, pattern / 16) + ((pattern % 16) >> (4 - part_width(lengths, pattern / 16)))
+  part_start(lengths, pattern / 32) + ((pattern % 32) >> (5 - part_width(lengths, pattern / 32)))
 }
 
 // Whether an entry gives the code that its prefix begins with, or that and the one after it.
@@ -59,7 +59,7 @@ spec fn is_entry(lengths: Lengths, prefix: Int, step: Step, payload: u16) -> Boo
     } else {
       count_of(step) == 2
         and width_of(step) == lengths[first] + lengths[second]
-        and short_owner(lengths, (prefix - start_of(lengths, first) / 16) << lengths[first])
+        and short_owner(lengths, (prefix - start_of(lengths, first) / 32) << lengths[first])
           == second
     }
 }
@@ -103,10 +103,10 @@ spec fn has_long_codes(second: SecondTable, lengths: Lengths, limit: Int) -> Boo
 spec fn looked_up(first: FirstTable, second: SecondTable, pattern: Int) -> u8? {
   require 0 <= pattern < 1 << max_length
 
-  payload = first.payloads[pattern / 16]
-  if first.steps[pattern / 16] != 0 { return low_of(payload) }
+  payload = first.payloads[pattern / 32]
+  if first.steps[pattern / 32] != 0 { return low_of(payload) }
   if not (1 <= high_of(payload) <= max_second_width) { return none }
-  second[Int(low_of(payload)) + ((pattern % 16) >> (4 - high_of(payload)))]
+  second[Int(low_of(payload)) + ((pattern % 32) >> (5 - high_of(payload)))]
 }
 
 spec fn tables_are_right(first: FirstTable, second: SecondTable, lengths: Lengths) -> Bool {
@@ -126,7 +126,7 @@ proof fn short_block(lengths: Lengths, symbol: u8) {
 
   size = 1 << (first_width - lengths[symbol])
   at = word_of(lengths, symbol) * size
-  claim start_of(lengths, symbol) == 16 * at and end_of(lengths, symbol) == 16 * (at + size)
+  claim start_of(lengths, symbol) == 32 * at and end_of(lengths, symbol) == 32 * (at + size)
   claim 0 <= at <= first_size - size
   claim every prefix in 0..first_size {
     (short_owner(lengths, prefix) == symbol) == (at <= prefix < at + size)
@@ -137,7 +137,7 @@ proof fn short_block(lengths: Lengths, symbol: u8) {
   prove every prefix in 0..first_size {
     (short_owner(lengths, prefix) == symbol) == (at <= prefix < at + size)
   } by {
-    if at <= prefix < at + size { code.sole_owner(lengths, symbol, 16 * prefix) }
+    if at <= prefix < at + size { code.sole_owner(lengths, symbol, 32 * prefix) }
   }
 }
 
@@ -148,13 +148,13 @@ proof fn long_block(lengths: Lengths, symbol: u8) {
   extra = lengths[symbol] - first_width
   prefix = word_of(lengths, symbol) >> extra
   claim 0 <= prefix < first_size and short_owner(lengths, prefix) is none
-  claim 16 * prefix <= start_of(lengths, symbol) and end_of(lengths, symbol) <= 16 * prefix + 16
+  claim 32 * prefix <= start_of(lengths, symbol) and end_of(lengths, symbol) <= 32 * prefix + 32
   claim extra <= part_width(lengths, prefix)
 
   code.word_fits(lengths, symbol)
 
   code.sole_owner(lengths, symbol, start_of(lengths, symbol))
-  code.longer_after(lengths, start_of(lengths, symbol), 16 * prefix + 15)
+  code.longer_after(lengths, start_of(lengths, symbol), 32 * prefix + 31)
   if short_owner(lengths, prefix) is some(other) {
     short_block(lengths, other)
     code.sole_owner(lengths, other, start_of(lengths, symbol))
@@ -165,7 +165,7 @@ proof fn long_block(lengths: Lengths, symbol: u8) {
 proof fn kind_of_prefix(lengths: Lengths, pattern: Int) {
   require is_possible(lengths), 0 <= pattern < 1 << max_length
 
-  prefix = pattern / 16
+  prefix = pattern / 32
   claim if owner(lengths, pattern) is some(symbol) and lengths[symbol] > first_width {
     short_owner(lengths, prefix) is none and part_width(lengths, prefix) > 0
   } else {
@@ -174,7 +174,7 @@ proof fn kind_of_prefix(lengths: Lengths, pattern: Int) {
 
   if short_owner(lengths, prefix) is some(symbol) {
     short_block(lengths, symbol)
-    code.sole_owner(lengths, symbol, 16 * prefix + 15)
+    code.sole_owner(lengths, symbol, 32 * prefix + 31)
   }
 
   if owner(lengths, pattern) is some(symbol) {
@@ -183,7 +183,7 @@ proof fn kind_of_prefix(lengths: Lengths, pattern: Int) {
     } else {
       short_block(lengths, symbol)
     }
-  } else if owner(lengths, 16 * prefix + 15) is some(last) {
+  } else if owner(lengths, 32 * prefix + 31) is some(last) {
     code.no_gaps(lengths, pattern)
   }
 }
@@ -195,8 +195,8 @@ proof fn prefixes_in_order(lengths: Lengths, earlier: Int, later: Int) {
   claim short_owner(lengths, later) is none or short_owner(lengths, earlier) is not none
   claim short_owner(lengths, later) is none or part_width(lengths, earlier) == 0
 
-  code.longer_after(lengths, 16 * earlier + 15, 16 * later + 15)
-  kind_of_prefix(lengths, 16 * earlier)
+  code.longer_after(lengths, 32 * earlier + 31, 32 * later + 31)
+  kind_of_prefix(lengths, 32 * earlier)
 }
 
 proof fn parts_in_order(lengths: Lengths, earlier: Int, later: Int) {
@@ -250,14 +250,14 @@ proof fn next_part_has_codes(lengths: Lengths, prefix: Int, entries: Int) {
   require is_possible(lengths), 0 <= prefix < first_size - 1, part_width(lengths, prefix) > 0
   require 0 <= entries <= part_size(lengths, prefix)
   decreases entries
-  claim codes_below(lengths, 16 * (prefix + 1)) + entries
-    <= codes_below(lengths, 16 * (prefix + 1) + entries * (16 >> part_width(lengths, prefix)))
+  claim codes_below(lengths, 32 * (prefix + 1)) + entries
+    <= codes_below(lengths, 32 * (prefix + 1) + entries * (32 >> part_width(lengths, prefix)))
 
   if entries > 0 {
     next_part_has_codes(lengths, prefix, entries - 1)
-    stride = 16 >> part_width(lengths, prefix)
-    pattern = 16 * (prefix + 1) + (entries - 1) * stride
-    code.longer_after(lengths, 16 * prefix + 15, pattern)
+    stride = 32 >> part_width(lengths, prefix)
+    pattern = 32 * (prefix + 1) + (entries - 1) * stride
+    code.longer_after(lengths, 32 * prefix + 31, pattern)
     prove owner(lengths, pattern) is some(symbol)
       and lengths[symbol] >= first_width + part_width(lengths, prefix)
 
@@ -275,7 +275,7 @@ proof fn next_part_has_codes(lengths: Lengths, prefix: Int, entries: Int) {
 proof fn part_starts_fit(lengths: Lengths, prefix: Int) {
   require is_possible(lengths), 0 <= prefix < first_size
   decreases prefix
-  claim part_start(lengths, prefix) < max(codes_below(lengths, 16 * (prefix + 1)), 1)
+  claim part_start(lengths, prefix) < max(codes_below(lengths, 32 * (prefix + 1)), 1)
 
   if prefix == 0 or part_width(lengths, prefix - 1) == 0 {
     no_parts_yet(lengths, prefix)
@@ -283,8 +283,8 @@ proof fn part_starts_fit(lengths: Lengths, prefix: Int) {
     part_starts_fit(lengths, prefix - 1)
     next_part_has_codes(lengths, prefix - 1, part_size(lengths, prefix - 1))
 
-    if owner(lengths, 16 * prefix - 1) is some(symbol) {
-      one_more_code(lengths, symbol, start_of(lengths, symbol), 16 * prefix)
+    if owner(lengths, 32 * prefix - 1) is some(symbol) {
+      one_more_code(lengths, symbol, start_of(lengths, symbol), 32 * prefix)
     }
   }
 }
@@ -309,7 +309,7 @@ spec fn slot_count(lengths: Lengths, symbol: u8) -> Int {
 // Those entries are the ones for its own patterns, and for no other code's.
 proof fn own_slots(lengths: Lengths, symbol: u8, pattern: Int) {
   require is_possible(lengths), lengths[symbol] > first_width, 0 <= pattern < 1 << max_length
-  require part_width(lengths, pattern / 16) > 0
+  require part_width(lengths, pattern / 32) > 0
 
   at = first_slot(lengths, symbol)
   claim (at <= slot_of(lengths, pattern) < at + slot_count(lengths, symbol))
@@ -318,8 +318,8 @@ proof fn own_slots(lengths: Lengths, symbol: u8, pattern: Int) {
   prefix = word_of(lengths, symbol) >> (lengths[symbol] - first_width)
   code.word_fits(lengths, symbol)
   long_block(lengths, symbol)
-  if prefix != pattern / 16 {
-    parts_in_order(lengths, min(prefix, pattern / 16), max(prefix, pattern / 16))
+  if prefix != pattern / 32 {
+    parts_in_order(lengths, min(prefix, pattern / 32), max(prefix, pattern / 32))
   }
 }
 
@@ -348,7 +348,7 @@ proof fn adds_long_code(lengths: Lengths, symbol: u8, before: SecondTable, after
 
 proof fn pair_entry(lengths: Lengths, first: u8, prefix: Int, second: u8) {
   require short_owner(lengths, prefix) == first, lengths[first] + lengths[second] <= first_width
-  require short_owner(lengths, (prefix - start_of(lengths, first) / 16) << lengths[first]) == second
+  require short_owner(lengths, (prefix - start_of(lengths, first) / 32) << lengths[first]) == second
   claim is_entry(
     lengths,
     prefix,
@@ -369,7 +369,7 @@ proof fn copied_entry(
 ) {
   require is_entry(lengths, from, step, payload), short_owner(lengths, from) == model
   require short_owner(lengths, to) == symbol, lengths[symbol] == lengths[model]
-  require to - start_of(lengths, symbol) / 16 == from - start_of(lengths, model) / 16
+  require to - start_of(lengths, symbol) / 32 == from - start_of(lengths, model) / 32
 
   changed = (payload & 0xff00) | u16(symbol)
   claim low_of(changed) == symbol and is_entry(lengths, to, step, changed)
@@ -378,7 +378,7 @@ proof fn copied_entry(
 // The symbol whose code sets the width of a prefix's part.
 spec fn longest_symbol(lengths: Lengths, prefix: Int) -> u8 {
   opaque
-  owner(lengths, 16 * prefix + 15) else 0
+  owner(lengths, 32 * prefix + 31) else 0
 }
 
 proof fn links_arent_short(lengths: Lengths) {
@@ -407,12 +407,12 @@ proof fn finds_owner(first: FirstTable, second: SecondTable, lengths: Lengths, p
   require has_long_codes(second, lengths, symbol_count), 0 <= pattern < 1 << max_length
   claim looked_up(first, second, pattern) == owner(lengths, pattern)
 
-  prefix = pattern / 16
+  prefix = pattern / 32
   kind_of_prefix(lengths, pattern)
   part_starts_fit(lengths, prefix)
 }
 
-// The entries that use any bits come first, and each uses from 1 to 11.
+// The entries that use any bits come first, and each uses from 1 to 10.
 proof fn widths_add_up(steps: [Step; first_size], lengths: Lengths, short_entries: Int) {
   require is_possible(lengths), 0 <= short_entries <= first_size
   require every prefix in 0..first_size {

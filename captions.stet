@@ -26,6 +26,7 @@ import ./src/decoder { Decoder }
 import ./src/encoder { Encoder }
 import ./src/index { Index, Position }
 import ./src/lengths { Counts, Lengths, best_lengths, max_length, size_limit, symbol_count }
+import ./src/numbering { Numbering }
 import ./src/walk
 
 const magic = "PCC1"
@@ -367,24 +368,18 @@ fn encode_part(
 
 // Borrows the packed bytes, and holds the decoder's tables.
 pub type Reader {
-  // How many captions there are.
+  // How many exhibits there are.
   pub readonly count: Size,
 
   // A buffer of this many bytes holds any of the captions.
   pub readonly longest: Size,
 
-  coded: [u8],
-  bit_count: Position,
-  boundaries: Index,
-  tables: Decoder,
+  exhibits: Numbering,
+  plain: PlainReader,
 
   // The bytes that were opened, for claims. It takes no room.
   pub readonly packed: ProofOnly<List<u8>>,
-} where boundaries.size == count + 1 and bit_count <= 8 * coded.size
-  claim is_pack(@packed) and @count == count_in(@packed) and @longest == longest_in(@packed)
-  claim @coded == coded_in(@packed) and @bit_count == bit_count_in(@packed)
-  claim @boundaries.is_of(index_in(@packed), @bit_count)
-  claim @tables.lengths == lengths_in(@packed)
+}
 
 // Checks the header against the index, and builds the tables. It doesn't look at the coded text, so
 // damage to one caption is only found when that one is read.
@@ -392,7 +387,60 @@ pub fn open(packed: [u8]) -> Reader fails OpenError {
   claim never allocates
   claim never panics
   claim terminates
-  claim succeeds == is_pack(packed)
+
+  plain = open_plain(packed)
+  exhibits = Numbering.of_positions(plain.count)
+  Reader { count: plain.count, longest: plain.longest, exhibits, plain, packed: proof_only(packed) }
+}
+
+// Decodes one exhibit's caption into the start of the buffer, and returns its size. The rest of the
+// buffer is left alone, unless the call fails. If there's no such exhibit, all of it is.
+pub fn Reader.read(self, number: Int, edit buffer: [u8]) -> Size fails ReadError {
+  claim never allocates
+  claim never panics
+  claim terminates
+
+  position = @exhibits.position_of(number) else fail :no_such_caption
+  @plain.read(position, edit buffer)
+}
+
+// The nearest exhibit number above any number, if there is one.
+pub fn Reader.next(self, number: Int) -> Int? {
+  claim never allocates
+  claim never panics
+  claim terminates
+
+  @exhibits.next(number)
+}
+
+// The nearest exhibit number below any number, if there is one.
+pub fn Reader.previous(self, number: Int) -> Int? {
+  claim never allocates
+  claim never panics
+  claim terminates
+
+  @exhibits.previous(number)
+}
+
+// Reads the captions of a plain pack, whose numbers are their positions.
+type PlainReader {
+  count: Size,
+  longest: Size,
+  coded: [u8],
+  bit_count: Position,
+  boundaries: Index,
+  tables: Decoder,
+  packed: ProofOnly<List<u8>>,
+} where boundaries.size == count + 1 and bit_count <= 8 * coded.size
+  claim is_plain_pack(@packed) and @count == count_in(@packed) and @longest == longest_in(@packed)
+  claim @coded == coded_in(@packed) and @bit_count == bit_count_in(@packed)
+  claim @boundaries.is_of(index_in(@packed), @bit_count)
+  claim @tables.lengths == lengths_in(@packed)
+
+fn open_plain(packed: [u8]) -> PlainReader fails OpenError {
+  claim never panics
+  claim terminates
+  claim succeeds == is_plain_pack(packed)
   claim if succeeds { result.packed == packed }
   claim if succeeds { code.is_possible(stored_lengths(packed)) }
 
@@ -430,7 +478,7 @@ pub fn open(packed: [u8]) -> Reader fails OpenError {
 
   coded = packed[header_size..index_at]
   tables = Decoder(shared_code)
-  Reader { count, longest, coded, bit_count, boundaries, tables, packed: proof_only(packed) }
+  PlainReader { count, longest, coded, bit_count, boundaries, tables, packed: proof_only(packed) }
 }
 
 fn stored_lengths(packed: [u8]) -> Lengths {
@@ -447,10 +495,7 @@ fn stored_lengths(packed: [u8]) -> Lengths {
   stored
 }
 
-// Decodes one caption into the start of the buffer, and returns its size. The rest of the buffer is
-// left alone, unless the call fails.
-pub fn Reader.read(self, number: Int, edit buffer: [u8]) -> Size fails ReadError {
-  claim never allocates
+fn PlainReader.read(self, number: Int, edit buffer: [u8]) -> Size fails ReadError {
   claim never panics
   claim terminates
   claim (fails :no_such_caption) == (number < 0 or number >= @count)
@@ -463,11 +508,11 @@ pub fn Reader.read(self, number: Int, edit buffer: [u8]) -> Size fails ReadError
   // It gives the text that walking the code bit by bit gives, or fails for the same reason.
   spec size = (old buffer).size
   claim if fails error {
-    caption_in(@packed, number, size) fails reason and reason == error
+    caption_at(@packed, number, size) fails reason and reason == error
   }
 
   claim if succeeds {
-    caption_in(@packed, number, size) returns text and buffer[..result] == text
+    caption_at(@packed, number, size) returns text and buffer[..result] == text
   }
 
   claim if succeeds { buffer[result..] == (old buffer)[result..] }

@@ -126,6 +126,17 @@ test "a buffer only has to hold the caption that's asked for, and the rest of it
   expect reader.read(0, edit buffer[..3]) fails :buffer_too_small
 }
 
+test "a plain list's exhibits are its positions" {
+  captions: List<[u8]> = ["Bell", "", "Sextant"]
+  packed = pack(captions)
+  expect packed == plain_pack(captions)
+
+  reader = open(packed)
+  expect read_copy(reader, 2) == "Sextant"
+  expect reader.next(-1) == 0 and reader.next(0) == 1 and reader.next(2) is none
+  expect reader.previous(100) == 2 and reader.previous(0) is none
+}
+
 // Where small_pack has its parts.
 const coded_at = header_size
 const small_index_at = header_size + 2
@@ -225,9 +236,9 @@ test "a caption reads back whatever happens to the others' bits" (
   reader = open(packed)
   var rng = random.new(seed)
   for number, caption in captions {
-    own = (reader.boundaries.position(number), reader.boundaries.position(number + 1))
+    own = (reader.plain.boundaries.position(number), reader.plain.boundaries.position(number + 1))
     var damaged = copy packed
-    for bit in 0..8 * reader.coded.size {
+    for bit in 0..8 * reader.plain.coded.size {
       if not (own.0 <= bit < own.1) and rng.chance(0.5) { flip(edit damaged[coded_at..], bit) }
     }
 
@@ -240,7 +251,7 @@ fn flip(edit bytes: [u8], bit: Int) { bytes[bit / 8] ^= u8(0x80) >> (bit % 8) }
 test "one flipped bit in the coded text spoils just the caption that it's in" {
   captions: List<[u8]> = ["Bronze mirror, cast about 300 BC and found in a well.", "", "Jade disc"]
   packed = pack(captions)
-  for bit in 0..open(packed).bit_count {
+  for bit in 0..open(packed).plain.bit_count {
     var damaged = copy packed
     flip(edit damaged[coded_at..], bit)
     reader = open(damaged)

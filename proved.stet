@@ -1,7 +1,7 @@
 // The rules that take several calls to state. Nothing imports this file, and `stet prove` proves
 // it.
 
-import ./captions { boundary_in, caption_in, coded_in, is_pack, lengths_in }
+import ./captions { boundary_in, caption_at, coded_in, is_plain_pack, lengths_in }
 import ./src/bits { same_bits }
 import ./src/lengths { size_limit }
 import ./src/walk { spells }
@@ -52,8 +52,8 @@ pub fn asks_for_little(collection: [[u8]], damaged_size: u64) -> Size {
 }
 
 proof fn takes_few_bits(packed: [u8], number: Int, caption: [u8]) {
-  require is_pack(packed)
-  require caption_in(packed, number, caption.size) returns text and text == caption
+  require is_plain_pack(packed)
+  require caption_at(packed, number, caption.size) returns text and text == caption
 
   (start, end) = (boundary_in(packed, number), boundary_in(packed, number + 1))
   claim end - start <= 15 * caption.size
@@ -93,19 +93,19 @@ pub fn stays_in_bounds(packed: [u8], number: Int, edit buffer: [u8]) -> Size {
 // Whatever happens to the other captions' bits, the pack still opens, and this caption reads the
 // same.
 pub proof fn other_bits_are_ignored(packed: [u8], damaged: [u8], number: Int, buffer_size: Int) {
-  require is_pack(packed), differ_only_in_text(packed, damaged)
+  require is_plain_pack(packed), differ_only_in_text(packed, damaged)
 
   (start, end) = (boundary_in(packed, number), boundary_in(packed, number + 1))
 
   require same_bits(coded_in(packed), start, end, coded_in(damaged), 0)
 
-  claim is_pack(damaged)
-  claim if caption_in(packed, number, buffer_size) returns text {
-    caption_in(damaged, number, buffer_size) returns same and same == text
+  claim is_plain_pack(damaged)
+  claim if caption_at(packed, number, buffer_size) returns text {
+    caption_at(damaged, number, buffer_size) returns same and same == text
   }
 
-  claim if caption_in(packed, number, buffer_size) fails error {
-    caption_in(damaged, number, buffer_size) fails same and same == error
+  claim if caption_at(packed, number, buffer_size) fails error {
+    caption_at(damaged, number, buffer_size) fails same and same == error
   }
 
   prove every i in 0..156 { packed[i] == damaged[i] }

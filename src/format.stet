@@ -6,7 +6,7 @@ part of captions
 pub type Length = lengths.Length
 
 // Whether the bytes have a possible header, and an index that agrees with it.
-pub spec fn is_pack(packed: [u8]) -> Bool {
+pub spec fn is_plain_pack(packed: [u8]) -> Bool {
   if packed.size < header_size or packed[..4] != "PCC1" { return false }
   count = count_in(packed)
   bit_count = bit_count_in(packed)
@@ -28,8 +28,8 @@ pub spec fn could_have_caption_of(packed: [u8], size: Int) -> Bool {
 }
 
 // One caption, as a walk of the code one bit at a time finds it, for a buffer of the given size.
-pub spec fn caption_in(packed: [u8], number: Int, buffer_size: Int) -> [u8] fails ReadError {
-  require is_pack(packed)
+pub spec fn caption_at(packed: [u8], number: Int, buffer_size: Int) -> [u8] fails ReadError {
+  require is_plain_pack(packed)
 
   if not (0 <= number < count_in(packed)) { fail :no_such_caption }
   start = boundary_in(packed, number)
@@ -86,12 +86,12 @@ spec fn index_start(packed: [u8]) -> Int {
 
 // Whether a pack is well formed, and each caption is in it for any buffer that's large enough.
 pub spec fn is_pack_of(packed: [u8], captions: [[u8]]) -> Bool {
-  is_pack(packed)
+  is_plain_pack(packed)
     and count_in(packed) == captions.size
     and longest_in(packed) == (captions.map(caption => caption.size).max() else 0)
     and every number in 0..captions.size {
       every buffer_size in captions[number].size..=Size.max_items() {
-        caption_in(packed, number, buffer_size) returns text and text == captions[number]
+        caption_at(packed, number, buffer_size) returns text and text == captions[number]
       }
     }
 }

@@ -471,7 +471,7 @@ proof fn same_header(
 spec fn has_captions(packed: [u8], captions: [[u8]]) -> Bool {
   opaque
   code_lengths = lengths_in(packed)
-  is_pack(packed)
+  is_plain_pack(packed)
     and count_in(packed) == captions.size
     and (every caption in captions { caption.size <= longest_in(packed) })
     and spells(code_lengths, coded_in(packed), 0, bit_count_in(packed), text_of(captions))
@@ -481,11 +481,11 @@ spec fn has_captions(packed: [u8], captions: [[u8]]) -> Bool {
 }
 
 proof fn finds_caption(packed: [u8], captions: [[u8]], number: Int, buffer_size: Int) {
-  require is_pack(packed),
+  require is_plain_pack(packed),
     has_captions(packed, captions),
     0 <= number < captions.size,
     captions[number].size <= buffer_size
-  claim caption_in(packed, number, buffer_size) returns text and text == captions[number]
+  claim caption_at(packed, number, buffer_size) returns text and text == captions[number]
 
   code_lengths = lengths_in(packed)
   (start, end) = (boundary_in(packed, number), boundary_in(packed, number + 1))
@@ -520,10 +520,10 @@ proof fn finds_caption(packed: [u8], captions: [[u8]], number: Int, buffer_size:
 }
 
 proof fn finds_captions(packed: [u8], captions: [[u8]]) {
-  require is_pack(packed), has_captions(packed, captions)
+  require is_plain_pack(packed), has_captions(packed, captions)
   claim every number in 0..captions.size {
     every buffer_size in captions[number].size..=Size.max_items() {
-      caption_in(packed, number, buffer_size) returns text and text == captions[number]
+      caption_at(packed, number, buffer_size) returns text and text == captions[number]
     }
   } by {
     finds_caption(packed, captions, number, buffer_size)
@@ -551,7 +551,7 @@ proof fn makes_pack(
   require index.holds(packed[index_at..], bit_count, positions)
   require positions.size == captions.size + 1, are_boundaries(positions, 0, captions, code_lengths)
 
-  claim is_pack(packed) and has_captions(packed, captions)
+  claim is_plain_pack(packed) and has_captions(packed, captions)
 
   prove index_start(packed) == index_at
   prove every n in 0..=captions.size {

@@ -22,7 +22,7 @@ These hold for plain and numbered packs alike.
 - A longest size that no caption has the bits for counts as a bad header, and the whole pack is refused, even if every caption is intact.
 - The same captions always pack to the same bytes. Of two bytes that are equally common, the lower never has the shorter code.
 - The same pairs pack to the same bytes in any order.
-- A number that's out of range or given twice is refused, even if both captions are the same. The lowest faulty number is reported, and one with both faults is out of range.
+- A number that's out of range or given twice is refused, even if both captions are the same. The lowest faulty number is reported, and one with both faults is out of range. If the numbers are sound but the captions come to 2^52 bytes or more, that is a failure too, and not a panic.
 - Numbers add at most 16 bytes to the plain list's pack, plus 4 for each exhibit, or 2 if all are below 65,536, or none if they have no gaps.
 - Reading and stepping don't go through the exhibits one by one.
 - If damage leaves a pack's numbers out of order or out of range, or not one for each caption, the whole pack is refused, even if every caption is intact.

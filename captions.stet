@@ -1,5 +1,7 @@
 // Packs a collection of captions under one Huffman code, and reads back any one of them alone.
 //
+// A plain pack, whose exhibit numbers are its captions' positions, is:
+//
 //   4 bytes    "PCC1"
 //   8 bytes    how many captions there are. This and the next two are big-endian
 //   8 bytes    the size of the longest caption, in bytes
@@ -9,7 +11,13 @@
 //   the rest   an index of the bit at which each caption starts, and then of the last one's end
 //              (src/index.stet)
 //
-// There's no checksum, so a flipped bit can give wrong text.
+// A numbered pack is:
+//
+//   4 bytes    "PCN1"
+//   then       a table of the exhibit numbers, in rising order (src/numbering.stet)
+//   the rest   a plain pack of their captions, in the same order
+//
+// There's no checksum, so a flipped bit can give wrong text or wrong numbers.
 
 pub module
 
@@ -30,11 +38,15 @@ import ./src/numbering { Numbering }
 import ./src/walk
 
 const magic = "PCC1"
+const numbered_magic = "PCN1"
 const count_at = 4
 const longest_at = 12
 const bit_count_at = 20
 const lengths_at = 28
 const header_size = lengths_at + symbol_count / 2
+
+// The first two hold the exhibit number that's at fault.
+pub type PackError = out_of_range(Int) | given_twice(Int) | too_large
 
 pub table OpenError   | message: Str {
   not_a_pack          | "these aren't packed captions"
@@ -43,6 +55,7 @@ pub table OpenError   | message: Str {
   oversubscribed_code | "the code lengths ask for more codes than there are"
   incomplete_code     | "the code lengths leave some codes unused"
   bad_index           | "the index doesn't match the header"
+  bad_numbers         | "the exhibit numbers are impossible"
 }
 
 // The first two are the caller's to mend, and the rest mean that the packed bytes are damaged.
@@ -53,6 +66,16 @@ pub table ReadError | message: Str {
   overrun           | "the caption's last code runs past its end"
   unknown_code      | "the caption has bits that aren't a code"
   too_long          | "the caption is longer than the header allows"
+}
+
+PackError is Shown {
+  fn text(self) -> Text {
+    match self {
+      :out_of_range(number) => "exhibit number {number} is out of range"
+      :given_twice(number) => "exhibit number {number} is given twice"
+      :too_large => "the captions come to 2^52 bytes or more"
+    }
+  }
 }
 
 OpenError is Shown {
@@ -85,6 +108,44 @@ pub fn pack(captions: [[u8]]) -> List<u8> {
 
   proof counting.size_of_text(captions)
   pack_in_parts(captions, part_size)
+}
+
+// An exhibit's number, from 0 to 999,999,999, and its caption.
+pub type Exhibit = (Int, [u8])
+
+// Packs the same exhibits to the same bytes, in whatever order they're given. Of several faulty
+// numbers, it reports the lowest.
+pub fn pack_numbered(exhibits: [Exhibit]) -> List<u8> fails PackError {
+  claim never panics
+  claim terminates
+
+  var sorted = copy exhibits
+  sorted.sort_by_int(exhibit => exhibit.0)
+  numbers = sorted.map(exhibit => exhibit.0)
+  captions = sorted.map(exhibit => exhibit.1)
+  check_numbers(numbers)
+
+  // This isn't a `require`, as it is for `pack`, since that gives every importer a warning.
+  if not is_within_size_limit(captions) { fail :too_large }
+  concat([numbered_magic, numbering.table_of(numbers), pack(captions)])
+}
+
+// The numbers are sorted, so the first fault is the lowest.
+fn check_numbers(numbers: [Int]) fails PackError {
+  for at, number in numbers {
+    if not (0 <= number <= numbering.max_number) { fail :out_of_range(number) }
+    if at > 0 and numbers[at - 1] == number { fail :given_twice(number) }
+  }
+}
+
+fn is_within_size_limit(captions: [[u8]]) -> Bool {
+  var total = 0
+  for caption in captions {
+    total += caption.size
+    if total >= size_limit { return false }
+  }
+
+  true
 }
 
 fn pack_in_parts(captions: [[u8]], bytes_per_part: Size) -> List<u8> {
@@ -381,16 +442,34 @@ pub type Reader {
   pub readonly packed: ProofOnly<List<u8>>,
 }
 
-// Checks the header against the index, and builds the tables. It doesn't look at the coded text, so
-// damage to one caption is only found when that one is read.
+// Opens either kind of pack. It checks any exhibit numbers, checks the header against the index,
+// and builds the tables. It doesn't look at the coded text, so damage to one caption is only found
+// when that one is read.
 pub fn open(packed: [u8]) -> Reader fails OpenError {
   claim never allocates
   claim never panics
   claim terminates
 
-  plain = open_plain(packed)
-  exhibits = Numbering.of_positions(plain.count)
+  (table, plain_at) = open_numbers(packed)
+  plain = open_plain(packed[plain_at..])
+  exhibits = table else Numbering.of_positions(plain.count)
+  if exhibits.count() != plain.count { fail :bad_numbers }
   Reader { count: plain.count, longest: plain.longest, exhibits, plain, packed: proof_only(packed) }
+}
+
+// Returns a pack's table of numbers, if it has one, and where its plain pack starts.
+fn open_numbers(packed: [u8]) -> (Numbering?, Size) fails OpenError {
+  if not packed.starts_with(numbered_magic) { return (none, 0) }
+  (table, size) = Numbering.open(packed[numbered_magic.size..]) catch error {
+    fail match error {
+      :truncated => OpenError.truncated
+      :impossible => OpenError.bad_numbers
+    }
+  }
+
+  plain_at = numbered_magic.size + size
+  if packed.size - plain_at < header_size { fail :truncated }
+  (table, plain_at)
 }
 
 // Decodes one exhibit's caption into the start of the buffer, and returns its size. The rest of the

@@ -1,3 +1,4 @@
+import bytes { memory_size }
 import random
 import tasks
 
@@ -263,4 +264,92 @@ test "one flipped bit in the coded text spoils just the caption that it's in" {
 
     expect spoiled == 1
   }
+}
+
+fn harbor() -> List<Exhibit> {
+  [(205, "Sextant"), (101, "Bell"), (90_210, "Figurehead"), (102, "")]
+}
+
+test "each exhibit reads by its number" {
+  packed = pack_numbered(harbor())
+  reader = open(packed)
+  expect reader.count == 4 and reader.longest == 10
+  for (number, caption) in harbor() { expect read_copy(reader, number) == caption }
+
+  var small = [u8(0); 3]
+  expect reader.read(101, edit small) fails :buffer_too_small
+}
+
+test "any other number has no caption, whatever the buffer's size, and leaves the buffer alone" {
+  packed = pack_numbered(harbor())
+  number = each(-1, 0, 3, 103, 90_211, (1 << 32) + 101, Int.min_value(), Int.max_value())
+  var buffer = List.filled(each(0, 3, 10), u8('.'))
+  expect open(packed).read(number, edit buffer) fails :no_such_caption
+  expect buffer.all(byte => byte == '.')
+}
+
+test "next and previous give the nearest exhibit, and don't wrap round" {
+  packed = pack_numbered(harbor())
+  reader = open(packed)
+  expect reader.next(-5) == 101 and reader.next(101) == 102 and reader.next(102) == 205
+  expect reader.next(150) == 205 and reader.next(90_210) is none
+  expect reader.previous(5_000_000_000) == 90_210 and reader.previous(205) == 102
+  expect reader.previous(150) == 102 and reader.previous(101) is none
+}
+
+test "the numbered format, worked by hand, from each of the 24 orders" {
+  var exhibits = harbor()
+  for at in 1..4 { exhibits.swap(at, each(0..=at)) }
+
+  numbers: [u8] = [0, 0, 0, 101, 0, 0, 0, 102, 0, 0, 0, 205, 0, 0x01, 0x60, 0x62]
+  plain = plain_pack(["Bell", "", "Sextant", "Figurehead"])
+  packed = pack_numbered(exhibits)
+  expect packed == concat(["PCN1", [0, 0, 0, 4, 4], numbers, plain])
+  expect packed.size <= plain.size + 32
+}
+
+fn pack_numbers(numbers: [Int]) -> List<u8> fails PackError {
+  pack_numbered(numbers.map(number => (number, "a".bytes)))
+}
+
+test "the lowest faulty number is reported, and one with both faults is out of range" {
+  expect pack_numbers([9, 7, 9, 7]) fails :given_twice(7)
+  expect pack_numbers([5, 5, -2, -2]) fails :out_of_range(-2)
+  expect pack_numbers([1_000_000_000, 5, 5]) fails :given_twice(5)
+  expect pack_numbers([1_000_000_000]) fails :out_of_range(1_000_000_000)
+  expect pack_numbers([1 << 40, 1_000_000_000, 1_000_000_000]) fails :out_of_range(1_000_000_000)
+  expect pack_numbers([Int.max_value(), 0, -1]) fails :out_of_range(-1)
+}
+
+test "a refusal says what's wrong, and gives the number" {
+  expect "{PackError.given_twice(7)}" == "exhibit number 7 is given twice"
+  expect "{PackError.out_of_range(-2)}" == "exhibit number -2 is out of range"
+}
+
+test "the lowest and highest numbers pack and read back" {
+  packed = pack_numbered([(999_999_999, "aa"), (0, "a")])
+  reader = open(packed)
+  expect read_copy(reader, 0) == "a" and read_copy(reader, 999_999_999) == "aa"
+  expect reader.next(0) == 999_999_999
+}
+
+test "no exhibits at all" {
+  packed = pack_numbered([])
+  reader = open(packed)
+  expect reader.count == 0 and reader.longest == 0
+  expect read_copy(reader, 0) fails :no_such_caption
+  expect reader.next(-1) is none and reader.previous(1) is none
+}
+
+test "numbers add few bytes to a pack, and none to the decoding tables" {
+  (first, gap, allowed) =
+    each((5000, 1, 16), (999_999_600, 1, 16), (0, 163, 816), (0, 2_500_000, 1616))
+  var rng = random.new(1)
+  captions = List.filled_by(400, _ => rng.bytes(rng.below(300)))
+  packed = pack_numbered(List.filled_by(400, at => (first + gap * at, captions[at][..])))
+  expect packed.size <= pack(captions.map(caption => caption[..])).size + allowed
+
+  reader = open(packed)
+  for at, caption in captions { expect read_copy(reader, first + gap * at) == caption }
+  expect memory_size(reader.plain.tables) is some(size) and size <= 5120
 }

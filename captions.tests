@@ -353,3 +353,104 @@ test "numbers add few bytes to a pack, and none to the decoding tables" {
   for at, caption in captions { expect read_copy(reader, first + gap * at) == caption }
   expect memory_size(reader.plain.tables) is some(size) and size <= 5120
 }
+
+test "any exhibits are refused for their lowest fault, or read back in order" (seed: u32) {
+  var rng = random.new(seed)
+  lowest = each(-2, 0, 65_500, 999_999_000)
+  span = each(4, 100, 1010, 1_000_000)
+  captions = List.filled_by(rng.below(1 + rng.below(40)), _ => rng.bytes(rng.below(9)))
+  var exhibits = captions.map(caption => (lowest + rng.below(span), caption[..]))
+  numbers = exhibits.map(exhibit => exhibit.0)
+
+  outside = numbers.filter(number => number < 0 or number > 999_999_999)
+  repeated = numbers.filter(number => numbers.count(other => other == number) > 1)
+  if (outside + repeated).min() is some(fault) {
+    expected: PackError = if outside.has(fault) {
+      :out_of_range(fault)
+    } else {
+      :given_twice(fault)
+    }
+
+    expect pack_numbered(exhibits) fails error and error == expected
+    return
+  }
+
+  packed = pack_numbered(exhibits)
+  reader = open(packed)
+  expect visited(reader) == numbers.sorted()
+  for (number, caption) in exhibits { expect read_copy(reader, number) == caption }
+  rng.shuffle(edit exhibits)
+  expect pack_numbered(exhibits) == packed
+}
+
+fn is_exhibit(reader: Reader, number: Int) -> Bool {
+  var buffer = [u8(0); 16]
+  _ = reader.read(number, edit buffer) catch error { return error is not :no_such_caption }
+  true
+}
+
+// Steps up through a pack, and expects stepping down and reading to find the same exhibits.
+fn visited(reader: Reader) -> List<Int> {
+  var numbers = List<Int>(), at = -1
+  while reader.next(at) is some(number) {
+    expect at < number <= 999_999_999
+    numbers.push(number)
+    at = number
+  }
+
+  expect numbers.size == reader.count
+
+  at = Int.max_value()
+  for number in reverse numbers {
+    expect reader.previous(at) == number
+    at = number
+  }
+
+  expect reader.previous(at) is none
+
+  for near in numbers + [0, 101, 205, 90_210] {
+    for number in near - 1..=near + 1 { expect is_exhibit(reader, number) == numbers.has(number) }
+  }
+
+  numbers
+}
+
+// The numbers take 4 bytes each, or 2, or have no gaps, or there are none.
+fn numbered_packs() -> List<List<u8>> {
+  [
+    pack_numbered(harbor()),
+    pack_numbers([101, 102, 205]),
+    pack_numbers([101, 205]),
+    pack_numbers([999_999_998, 999_999_999]),
+    pack_numbers([]),
+  ]
+}
+
+test "a numbered pack that's cut short anywhere, or has more after it, is refused" {
+  for packed in numbered_packs() {
+    for size in 0..4 { expect open(packed[..size]) fails :not_a_pack }
+    index_at = (try packed.find_bytes(magic)) + header_size + open(packed).plain.coded.size
+    for size in 4..=index_at { expect open(packed[..size]) fails :truncated }
+    for size in index_at + 1..packed.size { expect open(packed[..size]) fails :bad_index }
+    expect open(packed + [0]) fails :bad_index
+  }
+}
+
+test "numbers that are out of order, or aren't one for each caption, are refused" {
+  // The first number becomes 205, like the second.
+  expect open(with_byte(pack_numbers([101, 205]), 10, 205)) fails :bad_numbers
+
+  table = each(numbering.table_of([1, 2]), numbering.table_of([1, 3, 5, 7]))
+  expect open(concat(["PCN1", table, small_pack()])) fails :bad_numbers
+}
+
+test "with any one bit flipped, a pack is refused or steps through just its exhibits" {
+  for packed in numbered_packs() + [small_pack()] {
+    for bit in 0..8 * packed.size {
+      var damaged = copy packed
+      flip(edit damaged, bit)
+      reader = open(damaged) catch _ { continue }
+      _ = visited(reader)
+    }
+  }
+}

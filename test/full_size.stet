@@ -1,6 +1,7 @@
 // Packs 100,000 captions of about 300 bytes each, reads them all back in a shuffled order, and
 // prints how long that took. It fails if any caption differs, if that took too long, or if a pack
-// isn't the one that the first version of this package wrote.
+// isn't the one that the first version of this package wrote. It also packs them under scattered
+// exhibit numbers, and steps through those.
 
 import captions
 import codec
@@ -69,14 +70,49 @@ fn measure(name: Str, fingerprint: Str, collection: [List<u8>]) {
   }
 }
 
+fn scattered_number(position: Int) -> Int { 9973 * position + position % 7 }
+
+fn measure_numbered(collection: [List<u8>]) {
+  var exhibits = List.filled_by(collection.size, at => (scattered_number(at), collection[at][..]))
+  var rng = random.new(2)
+  rng.shuffle(edit exhibits)
+
+  start = Clock.monotonic()
+  packed = captions.pack_numbered(exhibits)
+  packed_at = Clock.monotonic()
+
+  reader = captions.open(packed)
+  var buffer = List.filled(reader.longest, u8(0)), number = -1
+  for position, caption in collection {
+    if reader.next(number) != scattered_number(position) {
+      fail Failure { problem: "numbered: the step up from {number} is wrong" }
+    }
+
+    number = scattered_number(position)
+    size = reader.read(number, edit buffer)
+    if buffer[..size] != caption {
+      fail Failure { problem: "numbered: caption {number} didn't read back" }
+    }
+  }
+
+  if number != 997_290_031 or reader.next(number) is not none {
+    fail Failure { problem: "numbered: the steps don't end at the last exhibit" }
+  }
+
+  end = Clock.monotonic()
+  Console.print("numbered: the same captions became {packed.size.with_commas()}")
+  Console.print("  packed in {(packed_at - start).ms()} ms, read in {(end - packed_at).ms()} ms")
+  if end - start > time_limit {
+    fail Failure { problem: "numbered: took more than {time_limit}" }
+  }
+}
+
 fn main() {
   var rng = random.new(1)
   words = vocabulary.words().list()
-  measure(
-    "prose",
-    "70a881eb675bd0ee",
-    List.filled_by(caption_count, _ => invented_prose(edit rng, words)),
-  )
+  prose = List.filled_by(caption_count, _ => invented_prose(edit rng, words))
+  measure("prose", "70a881eb675bd0ee", prose)
+  measure_numbered(prose)
   measure("random bytes", "31f393dd303ab55b", List.filled_by(caption_count, _ => rng.bytes(300)))
   measure("one symbol", "4b3ffac399c09150", List.filled(caption_count, List.filled(300, u8('a'))))
   measure("one huge caption", "709c627fb87e6bb1", [rng.bytes(300 * caption_count)])

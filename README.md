@@ -1,6 +1,6 @@
 # Pocket Caption Coder
 
-A Stet package that packs a collection of captions under one shared Huffman code, and reads back any one of them without touching the rest. Its decoding tables take 3,616 bytes, and neither opening a pack nor reading a caption allocates.
+A Stet package that packs a collection of captions under one shared Huffman code, and reads back any one of them without touching the rest. Its decoding tables take 3,616 bytes, and opening a pack, reading a caption and stepping to another allocate nothing.
 
 Add it to a program with `stet add PATH/TO/THIS/FOLDER museum/captions`, and then:
 
@@ -8,24 +8,29 @@ Add it to a program with `stet add PATH/TO/THIS/FOLDER museum/captions`, and the
 import museum/captions
 
 fn main() {
-  // allow(slow-guard): pack adds up the captions' sizes, which takes far less than packing them.
-  packed = captions.pack(["A ship's bell, 1782.", "", "A sailor's valentine."])
+  packed = captions.pack_numbered([
+    (101, "A ship's bell, 1782."),
+    (102, ""),
+    (205, "A sailor's valentine."),
+  ])
 
   reader = captions.open(packed)
   var buffer = List.filled(reader.longest, u8(0))
-  size = reader.read(2, edit buffer)
+  size = reader.read(205, edit buffer)
   Console.print(buffer[..size].utf8_lossy())  // A sailor's valentine.
 }
 ```
 
 | Call | What it does |
 |-|-|
-| `pack(captions)` | Returns the packed bytes. A caption can be any bytes, and its number is its position, from 0. For a list of Texts, pass `texts.map(text => text.bytes)`. A large collection is packed on all cores, in runs of at least 256 captions, and to the same bytes as on one. The captions have to come to fewer than 2^52 bytes. |
-| `open(packed)` | Returns a `Reader`, which borrows the bytes. It fails with an `OpenError` if the header, the code lengths or the pack's size is impossible. |
-| `reader.count`, `reader.longest` | How many captions there are, and the size of a buffer that holds any of them. |
-| `reader.read(number, edit buffer)` | Decodes a caption into the buffer, and returns its size. It fails with a `ReadError` for an unknown number, too small a buffer, or a caption that runs past its bounds or has bits that aren't a code. A read that fails may have written to the buffer. |
+| `pack_numbered(exhibits)` | Packs pairs of an exhibit number, from 0 to 999,999,999, and a caption, which can be any bytes. The same pairs give the same bytes in any order. It fails with a `PackError`: `out_of_range(number)` or `given_twice(number)` for the lowest faulty number, or else `too_large` if the captions come to 2^52 bytes or more. |
+| `pack(captions)` | Packs a plain list, in which a caption's exhibit number is its position, from 0. For a list of Texts, pass `texts.map(text => text.bytes)`. A large collection is packed on all cores, in runs of at least 256 captions, and to the same bytes as on one. The captions have to come to fewer than 2^52 bytes, and checking that gives your call a warning, which `// allow(slow-guard): why` silences. |
+| `open(packed)` | Returns a `Reader` for either kind of pack, which borrows the bytes. It fails with an `OpenError` if the exhibit numbers, the header, the code lengths or the pack's size is impossible. |
+| `reader.count`, `reader.longest` | How many exhibits there are, and the size of a buffer that holds any of their captions. |
+| `reader.read(number, edit buffer)` | Decodes an exhibit's caption into the buffer, and returns its size. It fails with a `ReadError` for an unknown number, too small a buffer, or a caption that runs past its bounds or has bits that aren't a code. An unknown number leaves the buffer alone, but any other failure may have written to it. |
+| `reader.next(number)`, `reader.previous(number)` | The nearest exhibit number above or below any number, or none. Exhibits with empty captions count, and there's no wrapping round. |
 
-There's no checksum, so a flipped bit in the coded text or the index usually gives wrong text, and not an error. A pack that you didn't make can have a `longest` of up to eight times its own size, so check that before you allocate, or read into a fixed buffer.
+There's no checksum, so damage can give wrong text or wrong numbers, and often does so with no error. A guide whose memory can decay should check its whole copy before opening it, for example against a hash that was made when it was packed. A pack that you didn't make can have a `longest` of up to eight times its own size, so check that before you allocate, or read into a fixed buffer.
 
 demo/main.stet is a tiny audio guide: build it with `stet build demo/main.stet -o tmp/demo`, and run `tmp/demo`.
 
@@ -34,6 +39,7 @@ demo/main.stet is a tiny audio guide: build it with `stet build demo/main.stet -
 ## How it works
 - **The code** is the smallest with no word over 15 bits, found by package-merge. Only its lengths are stored, in a header of 156 bytes. The format is at the top of captions.stet.
 - **The index** has a position for every 32 captions and a short offset for each, which is about two bytes a caption. It finds any caption in constant time. `open` reads it up to the first caption with enough bits for `longest`, which in prose is one of the first few.
+- **The exhibit numbers** are a sorted table in front of the plain list's pack. They add 9 bytes, plus 4 for each exhibit, or 2 if all are below 65,536. Numbers with no gaps add 13 bytes in all. `open` checks the whole table, and a read or a step finds its number by binary search, or by subtraction if there are no gaps.
 - **The packer** counts and encodes two bytes at a time, in parts of about a megabyte. A part's counts say where the next one starts, so each is written straight to its place. It uses about 145 KB of stack on each thread.
 - **The decoder** looks up 10 bits at a time, which gives one or two bytes. Longer codes go through a second table.
 - **A read** decodes four stretches of the caption side by side, in about 3 KB of stack. Three of them guess where a code starts, and a guess is only used if the stretch before it ends exactly there (src/lanes.stet).

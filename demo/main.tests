@@ -5,9 +5,11 @@ test "the visitor sees the captions that they asked for" {
   code = with Console = edit stdout, Log = FakeLog.new() { main() }
   expect code == 0
   expect stdout.out.utf8_lossy().lines() == [
-    "4: {gallery[4]}",
-    "1: {gallery[1]}",
-    "2: (no caption)",
-    "17: there's no caption with that number",
+    "205: {gallery[4].1}",
+    "101: {gallery[1].1}",
+    "102: (no caption)",
+    "103: there's no caption with that number",
+    "204: {gallery[3].1}",
+    "1: {gallery[0].1}",
   ]
 }

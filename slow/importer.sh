@@ -19,6 +19,12 @@ if grep -E 'panic|unproved|may not terminate' "$scratch/added"; then
   exit 1
 fi
 
+stet check > "$scratch/checked" 2>&1
+if grep -iE 'warning|allow\(' "$scratch/checked" src/main.stet; then
+  echo "the example gets a warning, or has to silence one" >&2
+  exit 1
+fi
+
 stet release --fresh
 test "$(out/main)" = "A sailor's valentine."
 stet prove deps

@@ -441,6 +441,8 @@ pub type Reader {
   // The bytes that were opened, for claims. It takes no room.
   pub readonly packed: ProofOnly<List<u8>>,
 }
+  claim is_pack(@packed) and @count == @plain.count and @longest == @plain.longest
+  claim @exhibits.numbers() == numbers_in(@packed) and @plain.packed == plain_in(@packed)
 
 // Opens either kind of pack. It checks any exhibit numbers, checks the header against the index,
 // and builds the tables. It doesn't look at the coded text, so damage to one caption is only found
@@ -449,6 +451,20 @@ pub fn open(packed: [u8]) -> Reader fails OpenError {
   claim never allocates
   claim never panics
   claim terminates
+  claim succeeds == is_pack(packed)
+  claim if succeeds {
+    result.packed == packed and result.count == numbers_in(packed).size
+  }
+
+  claim if succeeds { code.is_possible(lengths_in(plain_in(packed))) }
+
+  // A small pack can't ask its caller for a vast buffer, or for a vast number of reads.
+  claim if succeeds {
+    result.longest <= 8 * packed.size and result.count <= 8 * packed.size
+  }
+
+  // Nor can a large one ask for more bytes than any one of its captions has bits.
+  claim if succeeds { could_have_caption_of(plain_in(packed), result.longest) }
 
   (table, plain_at) = open_numbers(packed)
   plain = open_plain(packed[plain_at..])
@@ -459,6 +475,17 @@ pub fn open(packed: [u8]) -> Reader fails OpenError {
 
 // Returns a pack's table of numbers, if it has one, and where its plain pack starts.
 fn open_numbers(packed: [u8]) -> (Numbering?, Size) fails OpenError {
+  claim never panics
+  claim if is_pack(packed) { succeeds }
+  claim if succeeds {
+    result.1 <= packed.size and packed[result.1..] == plain_in(packed)
+  }
+
+  claim if succeeds { (result.0 is not none) == is_numbered(packed) }
+  claim if succeeds and result.0 is some(table) {
+    numbering.starts_with_table(packed[4..]) and table.numbers() == numbers_in(packed)
+  }
+
   if not packed.starts_with(numbered_magic) { return (none, 0) }
   (table, size) = Numbering.open(packed[numbered_magic.size..]) catch error {
     fail match error {
@@ -478,6 +505,22 @@ pub fn Reader.read(self, number: Int, edit buffer: [u8]) -> Size fails ReadError
   claim never allocates
   claim never panics
   claim terminates
+  claim (fails :no_such_caption) == not numbers_in(@packed).has(number)
+  claim if fails :no_such_caption { buffer == old buffer }
+  claim if buffer.size >= @longest { never (fails :buffer_too_small) }
+  claim if succeeds { result <= buffer.size and result <= @longest }
+
+  // It gives the text that walking the code bit by bit gives, or fails for the same reason.
+  spec size = (old buffer).size
+  claim if fails error {
+    caption_in(@packed, number, size) fails reason and reason == error
+  }
+
+  claim if succeeds {
+    caption_in(@packed, number, size) returns text and buffer[..result] == text
+  }
+
+  claim if succeeds { buffer[result..] == (old buffer)[result..] }
 
   position = @exhibits.position_of(number) else fail :no_such_caption
   @plain.read(position, edit buffer)
@@ -488,6 +531,7 @@ pub fn Reader.next(self, number: Int) -> Int? {
   claim never allocates
   claim never panics
   claim terminates
+  claim numbering.is_next(result, number, numbers_in(@packed))
 
   @exhibits.next(number)
 }
@@ -497,6 +541,7 @@ pub fn Reader.previous(self, number: Int) -> Int? {
   claim never allocates
   claim never panics
   claim terminates
+  claim numbering.is_previous(result, number, numbers_in(@packed))
 
   @exhibits.previous(number)
 }
@@ -521,15 +566,9 @@ fn open_plain(packed: [u8]) -> PlainReader fails OpenError {
   claim terminates
   claim succeeds == is_plain_pack(packed)
   claim if succeeds { result.packed == packed }
-  claim if succeeds { code.is_possible(stored_lengths(packed)) }
-
-  // A small pack can't ask its caller for a vast buffer, or for a vast number of reads.
   claim if succeeds {
     result.longest <= 8 * packed.size and result.count <= 8 * packed.size
   }
-
-  // Nor can a large one ask for more bytes than any one of its captions has bits.
-  claim if succeeds { could_have_caption_of(packed, result.longest) }
 
   if not packed.starts_with(magic) { fail :not_a_pack }
   if packed.size < header_size { fail :truncated }

@@ -1,9 +1,13 @@
 // The rules that take several calls to state. Nothing imports this file, and `stet prove` proves
 // it.
 
-import ./captions { boundary_in, caption_at, coded_in, is_plain_pack, lengths_in }
+import ./captions {
+  boundary_in, caption_at, caption_in, coded_in, is_pack, is_plain_pack, lengths_in, numbers_in,
+  plain_in,
+}
 import ./src/bits { same_bits }
 import ./src/lengths { size_limit }
+import ./src/numbering
 import ./src/walk { spells }
 
 // Every caption reads back as it was packed, into any buffer that it fits in. A read doesn't change
@@ -17,6 +21,30 @@ pub fn reads_back(collection: [[u8]], number: Size, edit buffer: [u8]) -> Size {
   claim buffer == collection[number] + (old buffer)[collection[number].size..]
 
   packed = captions.pack(collection)
+  proof reads_by_position(packed, number, buffer.size, collection[number])
+  read_known(packed, number, edit buffer, proof_only(collection[number]))
+}
+
+proof fn reads_by_position(packed: [u8], number: Int, buffer_size: Int, caption: [u8]) {
+  require is_plain_pack(packed)
+  require caption_at(packed, number, buffer_size) returns text and text == caption
+  claim is_pack(packed)
+  claim caption_in(packed, number, buffer_size) returns text and text == caption
+
+  prove not captions.is_numbered(packed)
+  prove numbers_in(packed)[number] == number
+  prove numbers_in(packed).find(number) == number
+}
+
+// Opens a pack, and reads a caption that it's known to have.
+fn read_known(packed: [u8], number: Int, edit buffer: [u8], caption: ProofOnly<[u8]>) -> Size {
+  proved require is_pack(packed), caption.size <= buffer.size
+  proved require caption_in(packed, number, buffer.size) returns text and text == caption
+  claim never panics
+  claim terminates
+  claim succeeds and result == caption.size
+  claim buffer == caption + (old buffer)[caption.size..]
+
   captions.open(packed).read(number, edit buffer)
 }
 
@@ -71,28 +99,90 @@ proof fn same_boundaries(a: [u8], b: [u8]) {
 // However damaged a pack is, a read never gives text whose codes aren't exactly the bits between
 // the caption's bounds.
 pub fn stays_in_bounds(packed: [u8], number: Int, edit buffer: [u8]) -> Size {
-  spec start = boundary_in(packed, number)
-  spec end = boundary_in(packed, number + 1)
+  spec plain = plain_in(packed)
+  spec position = numbers_in(packed).find(number)
   claim never panics
   claim if succeeds {
-    end <= 8 * coded_in(packed).size
-      and spells(lengths_in(packed), coded_in(packed), start, end, buffer[..result])
+    position is some(at)
+      and boundary_in(plain, at + 1) <= 8 * coded_in(plain).size
+      and spells(
+        lengths_in(plain),
+        coded_in(plain),
+        boundary_in(plain, at),
+        boundary_in(plain, at + 1),
+        buffer[..result],
+      )
   }
 
   reader = captions.open(packed)
-  proof walk.finds_spelled(
-    lengths_in(packed),
-    coded_in(packed),
-    start,
-    end,
-    min(buffer.size, reader.longest),
-  )
+  proof {
+    if position is some(at) {
+      (start, end) = (boundary_in(plain, at), boundary_in(plain, at + 1))
+      room = min(buffer.size, reader.longest)
+      walk.finds_spelled(lengths_in(plain), coded_in(plain), start, end, room)
+    }
+  }
+
   reader.read(number, edit buffer)
 }
 
-// Whatever happens to the other captions' bits, the pack still opens, and this caption reads the
-// same.
+// Whatever happens to the other captions' bits, the pack still opens, and this exhibit's caption
+// reads the same.
 pub proof fn other_bits_are_ignored(packed: [u8], damaged: [u8], number: Int, buffer_size: Int) {
+  (plain, plain_at) = (plain_in(packed), packed.size - plain_in(packed).size)
+
+  require is_pack(packed), damaged.size == packed.size, damaged[..plain_at] == packed[..plain_at]
+  require differ_only_in_text(plain, damaged[plain_at..])
+  require if numbers_in(packed).find(number) is some(at) {
+    same_bits(
+      coded_in(plain),
+      boundary_in(plain, at),
+      boundary_in(plain, at + 1),
+      coded_in(damaged[plain_at..]),
+      0,
+    )
+  }
+
+  claim is_pack(damaged)
+  claim if caption_in(packed, number, buffer_size) returns text {
+    caption_in(damaged, number, buffer_size) returns same and same == text
+  }
+
+  claim if caption_in(packed, number, buffer_size) fails error {
+    caption_in(damaged, number, buffer_size) fails same and same == error
+  }
+
+  still_opens(plain, damaged[plain_at..])
+  same_numbers(packed, damaged)
+  if numbers_in(packed).find(number) is some(at) {
+    reads_own_bits(plain, damaged[plain_at..], at, buffer_size)
+  }
+}
+
+// A pack's numbers don't depend on what comes after its count of captions.
+proof fn same_numbers(packed: [u8], damaged: [u8]) {
+  plain_at = packed.size - plain_in(packed).size
+
+  require is_pack(packed), damaged.size == packed.size
+  require every i in 0..plain_at + 12 { damaged[i] == packed[i] }
+
+  claim plain_in(damaged) == damaged[plain_at..] and numbers_in(damaged) == numbers_in(packed)
+  claim is_pack(damaged) == is_plain_pack(plain_in(damaged))
+
+  prove damaged[..4] == packed[..4]
+  if captions.is_numbered(packed) { numbering.same_table(packed[4..], damaged[4..]) }
+}
+
+proof fn still_opens(packed: [u8], damaged: [u8]) {
+  require is_plain_pack(packed), differ_only_in_text(packed, damaged)
+  claim is_plain_pack(damaged) and lengths_in(damaged) == lengths_in(packed)
+  claim every i in 0..156 { packed[i] == damaged[i] }
+
+  prove every i in 0..156 { packed[i] == damaged[i] }
+  prove lengths_in(damaged) == lengths_in(packed)
+}
+
+proof fn reads_own_bits(packed: [u8], damaged: [u8], number: Int, buffer_size: Int) {
   require is_plain_pack(packed), differ_only_in_text(packed, damaged)
 
   (start, end) = (boundary_in(packed, number), boundary_in(packed, number + 1))
@@ -108,8 +198,7 @@ pub proof fn other_bits_are_ignored(packed: [u8], damaged: [u8], number: Int, bu
     caption_at(damaged, number, buffer_size) fails same and same == error
   }
 
-  prove every i in 0..156 { packed[i] == damaged[i] }
-  prove lengths_in(damaged) == lengths_in(packed)
+  still_opens(packed, damaged)
   walk.same_walk(
     lengths_in(packed),
     coded_in(packed),
@@ -128,4 +217,92 @@ spec fn differ_only_in_text(a: [u8], b: [u8]) -> Bool {
     and a.size == b.size
     and a[..156] == b[..156]
     and a[index_at..] == b[index_at..]
+}
+
+// In any pack that opens, however damaged, there are just `count` exhibit numbers, which rise. They
+// are in range, though a plain list's have no upper limit.
+pub fn has_sound_numbers(packed: [u8]) -> Size {
+  spec numbers = numbers_in(packed)
+  claim if succeeds { result == numbers.size and numbering.are_rising(numbers) }
+  claim if succeeds {
+    if captions.is_numbered(packed) {
+      numbering.are_in_range(numbers)
+    } else {
+      numbers == range_list(0, result)
+    }
+  }
+
+  captions.open(packed).count
+}
+
+// Stepping up from -1 visits each of those numbers in turn, and then stops.
+pub fn steps_up(packed: [u8], earlier_steps: Size) -> Int? {
+  spec numbers = numbers_in(packed)
+  claim if succeeds { result == numbers.get(earlier_steps) }
+
+  reader = captions.open(packed)
+  prove numbering.are_rising(numbers) and every number in numbers { number >= 0 }
+  var at = -1
+  for step in 0..earlier_steps {
+    invariant step <= numbers.size and at == if step == 0 { -1 } else { numbers[step - 1] }
+
+    proof next_in_line(reader.next(at), at, numbers, step)
+    at = try reader.next(at)
+  }
+
+  proof next_in_line(reader.next(at), at, numbers, earlier_steps)
+  reader.next(at)
+}
+
+// Stepping down visits the same ones.
+pub fn steps_down(packed: [u8], earlier_steps: Size) -> Int? {
+  spec numbers = numbers_in(packed)
+  claim if succeeds { result == numbers.get(numbers.size - 1 - earlier_steps) }
+
+  reader = captions.open(packed)
+  prove numbering.are_rising(numbers) and every number in numbers { number < Int.max_value() }
+  var at = Int.max_value()
+  for step in 0..earlier_steps {
+    invariant step <= numbers.size
+      and at == if step == 0 { Int.max_value() } else { numbers[numbers.size - step] }
+
+    proof previous_in_line(reader.previous(at), at, numbers, numbers.size - step)
+    at = try reader.previous(at)
+  }
+
+  proof previous_in_line(reader.previous(at), at, numbers, numbers.size - earlier_steps)
+  reader.previous(at)
+}
+
+proof fn next_in_line(found: Int?, start: Int, numbers: [Int], passed: Int) {
+  require numbering.are_rising(numbers), numbering.is_next(found, start, numbers)
+  require 0 <= passed <= numbers.size
+  require passed == 0 or numbers[passed - 1] <= start
+  require passed == numbers.size or numbers[passed] > start
+  claim found == numbers.get(passed)
+}
+
+proof fn previous_in_line(found: Int?, start: Int, numbers: [Int], left: Int) {
+  require numbering.are_rising(numbers), numbering.is_previous(found, start, numbers)
+  require 0 <= left <= numbers.size
+  require left == 0 or numbers[left - 1] < start
+  require left == numbers.size or numbers[left] >= start
+  claim found == numbers.get(left - 1)
+}
+
+// In any pack that opens, an arrow key never leads a visitor to "no such caption", and never passes
+// a number that they could have keyed in.
+pub fn arrows_agree_with_keys(packed: [u8], start: Int, keyed: Int, edit buffer: [u8]) -> Bool {
+  claim if succeeds { result }
+
+  reader = captions.open(packed)
+  (next, previous) = (reader.next(start), reader.previous(start))
+  is_offered = next == keyed or previous == keyed
+  is_passed_going_up = keyed > start and not (next is some(above) and above <= keyed)
+  is_passed_going_down = keyed < start and not (previous is some(below) and below >= keyed)
+  _ = reader.read(keyed, edit buffer) catch error {
+    if error is :no_such_caption { return not is_offered }
+  }
+
+  not is_passed_going_up and not is_passed_going_down
 }

@@ -5,6 +5,44 @@ part of captions
 
 pub type Length = lengths.Length
 
+// Whether the bytes are a plain pack, or a table of numbers and a plain pack of as many captions.
+pub spec fn is_pack(packed: [u8]) -> Bool {
+  if not is_numbered(packed) { return is_plain_pack(packed) }
+  numbering.starts_with_table(packed[4..])
+    and is_plain_pack(plain_in(packed))
+    and numbers_in(packed).size == count_in(plain_in(packed))
+}
+
+pub spec fn is_numbered(packed: [u8]) -> Bool { packed.size >= 4 and packed[..4] == "PCN1" }
+
+// A pack's exhibit numbers, in the order of its captions.
+pub spec fn numbers_in(packed: [u8]) -> [Int] {
+  if is_numbered(packed) {
+    numbering.numbers_in(packed[4..])
+  } else {
+    range_list(0, count_in(packed))
+  }
+}
+
+// The plain pack that has a pack's captions, which may be all of it.
+pub spec fn plain_in(packed: [u8]) -> [u8] {
+  if is_numbered(packed) {
+    packed[min(4 + numbering.size_in(packed[4..]), packed.size)..]
+  } else {
+    packed
+  }
+}
+
+// One exhibit's caption, for a buffer of the given size.
+pub spec fn caption_in(packed: [u8], number: Int, buffer_size: Int) -> [u8] fails ReadError {
+  require is_pack(packed)
+
+  position = numbers_in(packed).find(number) else fail :no_such_caption
+  caption_at(plain_in(packed), position, buffer_size)
+}
+
+// The rest of this file is about plain packs.
+
 // Whether the bytes have a possible header, and an index that agrees with it.
 pub spec fn is_plain_pack(packed: [u8]) -> Bool {
   if packed.size < header_size or packed[..4] != "PCC1" { return false }

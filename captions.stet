@@ -24,7 +24,7 @@ pub module
 // Every index, shift and sum in this package has to be proved safe, including any added later.
 must not panic
 
-part src/format, src/proofs/packing
+part src/format, src/proofs/packing, src/proofs/exhibits
 
 import parallel
 import ./src/bits
@@ -119,28 +119,78 @@ pub fn pack_numbered(exhibits: [Exhibit]) -> List<u8> fails PackError {
   claim never panics
   claim terminates
 
-  var sorted = copy exhibits
-  sorted.sort_by_int(exhibit => exhibit.0)
-  numbers = sorted.map(exhibit => exhibit.0)
-  captions = sorted.map(exhibit => exhibit.1)
-  check_numbers(numbers)
+  spec numbers = numbers_of(exhibits)
+  spec total = exhibits.sum(exhibit => exhibit.1.size)
+  claim succeeds == (are_faultless(numbers) and total < size_limit)
+  claim if fails error { is_refusal_for(error, numbers) }
+
+  // The pack will open, and has just these numbers, each with its own caption.
+  claim if succeeds { is_numbered_pack_of(result, in_number_order(exhibits)) }
+
+  // It holds the plain list's own pack, so all that `pack` claims of the code is true of it too.
+  claim if succeeds {
+    plain_in(result) == pack(captions_of(in_number_order(exhibits)))
+  }
+
+  sorted = in_number_order(exhibits)
+  proof {
+    permutation_map(sorted, exhibits, exhibit => exhibit.0)
+    permutation_sum(sorted, exhibits, exhibit => exhibit.1.size)
+    same_faults(numbers_of(sorted), numbers)
+  }
+
+  table = checked_table(sorted.map(exhibit => exhibit.0))
 
   // This isn't a `require`, as it is for `pack`, since that gives every importer a warning.
+  captions = sorted.map(exhibit => exhibit.1)
+  prove captions.sum(caption => caption.size) == total
   if not is_within_size_limit(captions) { fail :too_large }
-  concat([numbered_magic, numbering.table_of(numbers), pack(captions)])
+
+  proof counting.size_of_text(captions)
+  plain = pack_in_parts(captions, part_size)
+  packed = concat([numbered_magic, table, plain])
+  proof makes_numbered_pack(packed, table, plain)
+  packed
+}
+
+fn in_number_order(exhibits: [Exhibit]) -> List<Exhibit> {
+  claim never panics
+  claim terminates
+  claim is_permutation(result, exhibits) and result.sorted((a, b) => a.0 < b.0)
+
+  var sorted = copy exhibits
+  sorted.sort_by_int(exhibit => exhibit.0)
+  sorted
 }
 
 // The numbers are sorted, so the first fault is the lowest.
-fn check_numbers(numbers: [Int]) fails PackError {
+fn checked_table(numbers: [Int]) -> List<u8> fails PackError {
+  proved require numbers.sorted((a, b) => a < b)
+  claim never panics
+  claim succeeds == are_faultless(numbers)
+  claim if fails error { is_refusal_for(error, numbers) }
+  claim if succeeds { numbering.is_table_of(result, numbers) }
+
   for at, number in numbers {
+    invariant passed_checks(numbers, at)
+
+    proof first_fault(numbers, at)
     if not (0 <= number <= numbering.max_number) { fail :out_of_range(number) }
     if at > 0 and numbers[at - 1] == number { fail :given_twice(number) }
   }
+
+  proof no_faults(numbers)
+  numbering.table_of(numbers)
 }
 
 fn is_within_size_limit(captions: [[u8]]) -> Bool {
+  claim never panics
+  claim result == (captions.sum(caption => caption.size) < size_limit)
+
   var total = 0
-  for caption in captions {
+  for at, caption in captions {
+    invariant total == captions[..at].sum(earlier => earlier.size) and total < size_limit
+
     total += caption.size
     if total >= size_limit { return false }
   }

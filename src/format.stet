@@ -41,6 +41,40 @@ pub spec fn caption_in(packed: [u8], number: Int, buffer_size: Int) -> [u8] fail
   caption_at(plain_in(packed), position, buffer_size)
 }
 
+pub spec fn numbers_of(exhibits: [Exhibit]) -> [Int] { exhibits.map(exhibit => exhibit.0) }
+pub spec fn captions_of(exhibits: [Exhibit]) -> [[u8]] { exhibits.map(exhibit => exhibit.1) }
+
+// Whether a pack is well formed and has just these exhibits, whose numbers add few bytes to it.
+pub spec fn is_numbered_pack_of(packed: [u8], sorted: [Exhibit]) -> Bool {
+  numbers = numbers_of(sorted)
+  is_pack(packed)
+    and numbers_in(packed) == numbers
+    and is_pack_of(plain_in(packed), captions_of(sorted))
+    and packed.size <= plain_in(packed).size + 16 + numbering.allowance(numbers) * numbers.size
+}
+
+// Whether a number is among those given, and is out of range or is there twice.
+pub spec fn is_faulty(number: Int, numbers: [Int]) -> Bool {
+  numbers.count_of(number) > if 0 <= number <= 999_999_999 { 1 } else { 0 }
+}
+
+pub spec fn are_faultless(numbers: [Int]) -> Bool {
+  every number: Int { not is_faulty(number, numbers) }
+}
+
+pub spec fn is_lowest_fault(number: Int, numbers: [Int]) -> Bool {
+  is_faulty(number, numbers)
+    and every other: Int { other >= number or not is_faulty(other, numbers) }
+}
+
+pub spec fn is_refusal_for(error: PackError, numbers: [Int]) -> Bool {
+  match error {
+    :out_of_range(number) => is_lowest_fault(number, numbers) and not (0 <= number <= 999_999_999)
+    :given_twice(number) => is_lowest_fault(number, numbers) and 0 <= number <= 999_999_999
+    :too_large => are_faultless(numbers)
+  }
+}
+
 // The rest of this file is about plain packs.
 
 // Whether the bytes have a possible header, and an index that agrees with it.

@@ -61,12 +61,17 @@ pub spec fn allowance(numbers: [Int]) -> Int {
   if every number in numbers { number < 65_536 } { 2 } else { 4 }
 }
 
+pub spec fn is_table_of(bytes: [u8], numbers: [Int]) -> Bool {
+  numbers_in(bytes) == numbers
+    and starts_with_table(bytes)
+    and size_in(bytes) == bytes.size
+    and bytes.size <= 9 + allowance(numbers) * numbers.size
+}
+
 pub fn table_of(numbers: [Int]) -> List<u8> {
   proved require are_rising(numbers), are_in_range(numbers)
   claim never panics
-  claim numbers_in(result) == numbers
-  claim starts_with_table(result) and size_in(result) == result.size
-  claim result.size <= 9 + allowance(numbers) * numbers.size
+  claim is_table_of(result, numbers)
 
   proof between_ends(numbers)
   width = width_for(numbers)

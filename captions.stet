@@ -153,7 +153,7 @@ pub fn pack_numbered(exhibits: [Exhibit]) -> List<u8> fails PackError {
   packed
 }
 
-fn in_number_order(exhibits: [Exhibit]) -> List<Exhibit> {
+internal fn in_number_order(exhibits: [Exhibit]) -> List<Exhibit> {
   claim never panics
   claim terminates
   claim is_permutation(result, exhibits) and result.sorted((a, b) => a.0 < b.0)

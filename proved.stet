@@ -2,12 +2,12 @@
 // it.
 
 import ./captions {
-  boundary_in, caption_at, caption_in, coded_in, is_pack, is_plain_pack, lengths_in, numbers_in,
-  plain_in,
+  Exhibit, boundary_in, caption_at, caption_in, captions_of, coded_in, is_pack, is_plain_pack,
+  lengths_in, numbers_in, plain_in,
 }
 import ./src/bits { same_bits }
 import ./src/lengths { size_limit }
-import ./src/numbering
+import ./src/numbering { Numbering }
 import ./src/walk { spells }
 
 // Every caption reads back as it was packed, into any buffer that it fits in. A read doesn't change
@@ -59,6 +59,92 @@ pub fn knows_sizes(collection: [[u8]]) -> (Size, Size) {
   (reader.count, reader.longest)
 }
 
+// Each exhibit reads back by its own number.
+pub fn reads_exhibit(exhibits: [Exhibit], which: Size, edit buffer: [u8]) -> Size {
+  proved require can_be_packed(exhibits)
+  require which < exhibits.size, exhibits[which].1.size <= buffer.size
+  claim never panics
+  claim terminates
+  claim succeeds and result == exhibits[which].1.size
+  claim buffer == exhibits[which].1 + (old buffer)[exhibits[which].1.size..]
+
+  (number, caption) = exhibits[which]
+  packed = captions.pack_numbered(exhibits)
+  proof reads_by_number(packed, captions.in_number_order(exhibits), exhibits[which], buffer.size)
+  read_known(packed, number, edit buffer, proof_only(caption))
+}
+
+pub spec fn can_be_packed(exhibits: [Exhibit]) -> Bool {
+  captions.are_faultless(captions.numbers_of(exhibits))
+    and exhibits.sum(exhibit => exhibit.1.size) < size_limit
+}
+
+proof fn reads_by_number(packed: [u8], sorted: [Exhibit], exhibit: Exhibit, buffer_size: Int) {
+  require captions.is_numbered_pack_of(packed, sorted), sorted.has(exhibit)
+  require exhibit.1.size <= buffer_size <= Size.max_items()
+  claim caption_in(packed, exhibit.0, buffer_size) returns text and text == exhibit.1
+
+  if sorted.find(exhibit) is some(at) {
+    prove numbering.are_rising(numbers_in(packed)) and numbers_in(packed)[at] == exhibit.0
+    prove numbers_in(packed).find(exhibit.0) == at
+    prove captions_of(sorted)[at] == exhibit.1
+    prove caption_at(plain_in(packed), at, buffer_size) returns text and text == exhibit.1
+  }
+}
+
+// Every other number is "no such caption", and leaves the buffer alone.
+pub fn reads_no_other(exhibits: [Exhibit], number: Int, edit buffer: [u8]) -> Bool {
+  proved require can_be_packed(exhibits), every exhibit in exhibits { exhibit.0 != number }
+  claim succeeds and result and buffer == old buffer
+
+  packed = captions.pack_numbered(exhibits)
+  prove not numbers_in(packed).has(number)
+  reader = captions.open(packed)
+  _ = reader.read(number, edit buffer) catch error { return error is :no_such_caption }
+  false
+}
+
+pub fn numbered_knows_sizes(exhibits: [Exhibit]) -> (Size, Size) {
+  proved require can_be_packed(exhibits)
+  claim succeeds and result.0 == exhibits.size
+  claim succeeds and result.1 == (exhibits.map(exhibit => exhibit.1.size).max() else 0)
+
+  packed = captions.pack_numbered(exhibits)
+  proof same_longest(captions.in_number_order(exhibits), exhibits)
+  reader = captions.open(packed)
+  (reader.count, reader.longest)
+}
+
+proof fn same_longest(sorted: [Exhibit], exhibits: [Exhibit]) {
+  require is_permutation(sorted, exhibits)
+  claim captions_of(sorted).map(caption => caption.size).max()
+    == exhibits.map(exhibit => exhibit.1.size).max()
+
+  permutation_map(sorted, exhibits, exhibit => exhibit.1.size)
+  prove captions_of(sorted).map(caption => caption.size) == sorted.map(exhibit => exhibit.1.size)
+}
+
+// The same exhibits, in any order, give the same bytes.
+pub fn ignores_order(exhibits: [Exhibit], shuffled: [Exhibit]) -> Bool {
+  proved require is_permutation(exhibits, shuffled)
+  claim if succeeds { result }
+
+  (packed, again) = (captions.pack_numbered(exhibits), captions.pack_numbered(shuffled))
+  spec (a, b) = (captions.in_number_order(exhibits), captions.in_number_order(shuffled))
+  proof sole_order(a, b)
+  packed == again
+}
+
+proof fn sole_order(a: [Exhibit], b: [Exhibit]) {
+  require is_permutation(a, b), a.sorted((x, y) => x.0 < y.0)
+  require numbering.are_rising(captions.numbers_of(b))
+  claim a == b
+
+  prove every i in 1..b.size { captions.numbers_of(b)[i - 1] < captions.numbers_of(b)[i] }
+
+  permutation_sorted(a, b, (x, y) => x.0 < y.0)
+}
+
 // Whatever the header's longest size is changed to, a guide isn't asked for a buffer of more than
 // 15 times the size that it needs, however many captions there are.
 pub fn asks_for_little(collection: [[u8]], damaged_size: u64) -> Size {
@@ -66,16 +152,39 @@ pub fn asks_for_little(collection: [[u8]], damaged_size: u64) -> Size {
   spec longest = collection.map(caption => caption.size).max() else 0
   claim if succeeds { result <= 15 * longest }
 
-  var packed = captions.pack(collection)
+  open_with_longest(captions.pack(collection), damaged_size, collection)
+}
+
+pub fn numbered_asks_for_little(exhibits: [Exhibit], damaged_size: u64) -> Size {
+  spec longest = exhibits.map(exhibit => exhibit.1.size).max() else 0
+  claim if succeeds { result <= 15 * longest }
+
+  packed = captions.pack_numbered(exhibits)
+  sorted = captions.in_number_order(exhibits)
+  proof same_longest(sorted, exhibits)
+  open_with_longest(packed, damaged_size, sorted.map(exhibit => exhibit.1))
+}
+
+fn open_with_longest(take packed: List<u8>, damaged_size: u64, collection: [[u8]]) -> Size {
+  proved require is_pack(packed), captions.is_pack_of(plain_in(packed), collection)
+  spec longest = collection.map(caption => caption.size).max() else 0
+  claim if succeeds { result <= 15 * longest }
+
+  spec (intact, plain) = (packed, plain_in(packed))
   prove every number in 0..collection.size {
-    boundary_in(packed, number + 1) - boundary_in(packed, number) <= 15 * longest
+    boundary_in(plain, number + 1) - boundary_in(plain, number) <= 15 * longest
   } by {
-    takes_few_bits(packed, number, collection[number])
+    takes_few_bits(plain, number, collection[number])
   }
 
-  spec intact = packed
-  packed.store_be64(12, damaged_size)
-  proof same_boundaries(intact, packed)
+  plain_at = if packed.starts_with("PCN1") { 4 + Numbering.open(packed[4..]).1 } else { 0 }
+  prove plain == packed[plain_at..]
+  packed.store_be64(plain_at + 12, damaged_size)
+  proof {
+    same_numbers(intact, packed)
+    same_boundaries(plain, plain_in(packed))
+  }
+
   captions.open(packed).longest
 }
 

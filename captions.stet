@@ -127,10 +127,10 @@ pub fn pack_numbered(exhibits: [Exhibit]) -> List<u8> fails PackError {
   // The pack will open, and has just these numbers, each with its own caption.
   claim if succeeds { is_numbered_pack_of(result, in_number_order(exhibits)) }
 
-  // It holds the plain list's own pack, so all that `pack` claims of the code is true of it too.
-  claim if succeeds {
-    plain_in(result) == pack(captions_of(in_number_order(exhibits)))
-  }
+  // It holds the plain list's own pack, with the best code and the same rule for ties.
+  spec listed = captions_of(in_number_order(exhibits))
+  claim if succeeds and pack(listed) returns same { plain_in(result) == same }
+  claim if succeeds { has_best_code(plain_in(result), text_of(listed)) }
 
   sorted = in_number_order(exhibits)
   proof {
@@ -172,6 +172,7 @@ fn checked_table(numbers: [Int]) -> List<u8> fails PackError {
   claim if succeeds { numbering.is_table_of(result, numbers) }
 
   for at, number in numbers {
+    // None of the lower numbers has a fault.
     invariant passed_checks(numbers, at)
 
     proof first_fault(numbers, at)
@@ -179,7 +180,6 @@ fn checked_table(numbers: [Int]) -> List<u8> fails PackError {
     if at > 0 and numbers[at - 1] == number { fail :given_twice(number) }
   }
 
-  proof no_faults(numbers)
   numbering.table_of(numbers)
 }
 

@@ -31,9 +31,7 @@ proof fn reads_by_position(packed: [u8], number: Int, buffer_size: Int, caption:
   claim is_pack(packed)
   claim caption_in(packed, number, buffer_size) returns text and text == caption
 
-  prove not captions.is_numbered(packed)
   prove numbers_in(packed)[number] == number
-  prove numbers_in(packed).find(number) == number
 }
 
 // Opens a pack, and reads a caption that it's known to have.
@@ -70,26 +68,12 @@ pub fn reads_exhibit(exhibits: [Exhibit], which: Size, edit buffer: [u8]) -> Siz
 
   (number, caption) = exhibits[which]
   packed = captions.pack_numbered(exhibits)
-  proof reads_by_number(packed, captions.in_number_order(exhibits), exhibits[which], buffer.size)
   read_known(packed, number, edit buffer, proof_only(caption))
 }
 
 pub spec fn can_be_packed(exhibits: [Exhibit]) -> Bool {
   captions.are_faultless(captions.numbers_of(exhibits))
     and exhibits.sum(exhibit => exhibit.1.size) < size_limit
-}
-
-proof fn reads_by_number(packed: [u8], sorted: [Exhibit], exhibit: Exhibit, buffer_size: Int) {
-  require captions.is_numbered_pack_of(packed, sorted), sorted.has(exhibit)
-  require exhibit.1.size <= buffer_size <= Size.max_items()
-  claim caption_in(packed, exhibit.0, buffer_size) returns text and text == exhibit.1
-
-  if sorted.find(exhibit) is some(at) {
-    prove numbering.are_rising(numbers_in(packed)) and numbers_in(packed)[at] == exhibit.0
-    prove numbers_in(packed).find(exhibit.0) == at
-    prove captions_of(sorted)[at] == exhibit.1
-    prove caption_at(plain_in(packed), at, buffer_size) returns text and text == exhibit.1
-  }
 }
 
 // Every other number is "no such caption", and leaves the buffer alone.
@@ -119,9 +103,6 @@ proof fn same_longest(sorted: [Exhibit], exhibits: [Exhibit]) {
   require is_permutation(sorted, exhibits)
   claim captions_of(sorted).map(caption => caption.size).max()
     == exhibits.map(exhibit => exhibit.1.size).max()
-
-  permutation_map(sorted, exhibits, exhibit => exhibit.1.size)
-  prove captions_of(sorted).map(caption => caption.size) == sorted.map(exhibit => exhibit.1.size)
 }
 
 // The same exhibits, in any order, give the same bytes.
@@ -131,7 +112,16 @@ pub fn ignores_order(exhibits: [Exhibit], shuffled: [Exhibit]) -> Bool {
 
   (packed, again) = (captions.pack_numbered(exhibits), captions.pack_numbered(shuffled))
   spec (a, b) = (captions.in_number_order(exhibits), captions.in_number_order(shuffled))
-  proof sole_order(a, b)
+
+  // They sort to the same list, so they have the same numbers and the same captions.
+  proof {
+    permutation_transitive(a, exhibits, shuffled)
+    permutation_transitive(a, shuffled, b)
+    sole_order(a, b)
+    prove captions.numbers_of(a) == captions.numbers_of(b)
+    prove captions_of(a) == captions_of(b)
+  }
+
   packed == again
 }
 
@@ -139,10 +129,6 @@ proof fn sole_order(a: [Exhibit], b: [Exhibit]) {
   require is_permutation(a, b), a.sorted((x, y) => x.0 < y.0)
   require numbering.are_rising(captions.numbers_of(b))
   claim a == b
-
-  prove every i in 1..b.size { captions.numbers_of(b)[i - 1] < captions.numbers_of(b)[i] }
-
-  permutation_sorted(a, b, (x, y) => x.0 < y.0)
 }
 
 // Whatever the header's longest size is changed to, a guide isn't asked for a buffer of more than
@@ -178,7 +164,6 @@ fn open_with_longest(take packed: List<u8>, damaged_size: u64, collection: [[u8]
   }
 
   plain_at = if packed.starts_with("PCN1") { 4 + Numbering.open(packed[4..]).1 } else { 0 }
-  prove plain == packed[plain_at..]
   packed.store_be64(plain_at + 12, damaged_size)
   proof {
     same_numbers(intact, packed)
@@ -287,7 +272,6 @@ proof fn still_opens(packed: [u8], damaged: [u8]) {
   claim is_plain_pack(damaged) and lengths_in(damaged) == lengths_in(packed)
   claim every i in 0..156 { packed[i] == damaged[i] }
 
-  prove every i in 0..156 { packed[i] == damaged[i] }
   prove lengths_in(damaged) == lengths_in(packed)
 }
 
@@ -350,7 +334,6 @@ pub fn steps_up(packed: [u8], earlier_steps: Size) -> Int? {
   claim if succeeds { result == numbers.get(earlier_steps) }
 
   reader = captions.open(packed)
-  prove numbering.are_rising(numbers) and every number in numbers { number >= 0 }
   var at = -1
   for step in 0..earlier_steps {
     invariant step <= numbers.size and at == if step == 0 { -1 } else { numbers[step - 1] }
@@ -369,7 +352,6 @@ pub fn steps_down(packed: [u8], earlier_steps: Size) -> Int? {
   claim if succeeds { result == numbers.get(numbers.size - 1 - earlier_steps) }
 
   reader = captions.open(packed)
-  prove numbering.are_rising(numbers) and every number in numbers { number < Int.max_value() }
   var at = Int.max_value()
   for step in 0..earlier_steps {
     invariant step <= numbers.size

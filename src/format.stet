@@ -168,6 +168,12 @@ pub spec fn is_pack_of(packed: [u8], captions: [[u8]]) -> Bool {
     }
 }
 
+pub spec fn has_best_code(packed: [u8], text: [u8]) -> Bool {
+  bit_count_in(packed) == bit_size(lengths_in(packed), text)
+    and is_best_for(lengths_in(packed), text)
+    and breaks_ties(lengths_in(packed), text)
+}
+
 // Whether no prefix code within the limit would take fewer bits for a text than these lengths do.
 pub spec fn is_best_for(chosen: Lengths, text: [u8]) -> Bool {
   every other: Lengths {

@@ -143,13 +143,14 @@ fn Stored.is_sound(self) -> Bool {
   var before = -1
   for position in 0..@count {
     invariant before == if position == 0 { -1 } else { @numbers()[position - 1] }
+
+    // Each number so far is above the one before it, and so above them all.
     invariant every j in 0..position {
       0 <= @numbers()[j] <= min(before, max_number)
         and every i in 0..j { @numbers()[i] < @numbers()[j] }
     }
 
     number = @number(position)
-    prove number == @numbers()[position]
     if not (before < number <= max_number) { return false }
     before = number
   }
@@ -193,7 +194,6 @@ pub fn Numbering.open(bytes: [u8]) -> (Numbering, Size) fails TableError {
   }
 
   prove every at in 0..count { stored.number(at) == number_in(bytes, at) }
-  prove stored.numbers() == numbers_in(bytes)
   if not stored.is_sound() { fail :impossible }
   (Numbering { stored }, size)
 }

@@ -20,7 +20,6 @@ proof fn between_ends(numbers: [Int]) {
     numbers[0] + at <= numbers[at] <= numbers[last] - (last - at)
   } by {
     rise_by_one_each(numbers, 0, at)
-    rise_by_one_each(numbers, at, last)
   }
 }
 
@@ -28,9 +27,4 @@ proof fn between_ends(numbers: [Int]) {
 pub proof fn same_table(a: [u8], b: [u8]) {
   require starts_with_table(a), size_in(a) <= b.size, a[..size_in(a)] == b[..size_in(a)]
   claim starts_with_table(b) and size_in(b) == size_in(a) and numbers_in(b) == numbers_in(a)
-
-  prove every i in 0..size_in(a) { a[i] == b[i] }
-  prove count_in(a) == count_in(b) and width_in(a) == width_in(b)
-  prove every at in 0..count_in(a) { number_in(a, at) == number_in(b, at) }
-  prove numbers_in(a) == numbers_in(b)
 }

@@ -45,21 +45,25 @@ demo/main.stet is a tiny audio guide: build it with `stet build demo/main.stet -
 - **A read** decodes four stretches of the caption side by side, in about 3 KB of stack. Three of them guess where a code starts, and a guess is only used if the stretch before it ends exactly there (src/lanes.stet).
 
 ## Speed
-bench/main.stet packs 100,000 invented captions from 30.1 MB into 17.1 MB, and reads them all back in a shuffled order. On a shared Xeon server, packing takes about 11 ms on four cores or 30 ms on one, and reading takes about 60 ms on one. A third of that is waiting for memory. The file says how to run it, and has some unusual loads too.
+bench/main.stet packs 100,000 invented captions from 30.1 MB into 17.1 MB, and reads them all back in a shuffled order. On a shared Xeon server, packing takes about 15 ms on four cores, and reading takes about 90 ms on one. The file says how to run it, and has some unusual loads too. test/full_size.stet times a collection of that size under scattered numbers.
 
 ## What's proved
-These are proved of the tuned code that runs, with its tables, its four stretches and its parallel parts. The claims are on `pack`, `open` and `read` in captions.stet, and in proved.stet. src/format.stet says what a pack's bytes mean, and src/walk.stet is the bit-by-bit walk.
+These are proved of the tuned code that runs, with its tables, its four stretches and its parallel parts. The claims are on the public calls in captions.stet, and in proved.stet. src/format.stet says what a pack's bytes mean, and src/walk.stet is the bit-by-bit walk. Unless it names one kind of pack, each holds for both.
 
-- **Every caption reads back exactly.** What `pack` returns always opens, with the right `count` and `longest`. Each caption then reads as it was given, in any order, into any buffer that it fits in.
+- **Every caption reads back exactly.** What `pack` or `pack_numbered` returns always opens, with the right `count` and `longest`. Each caption then reads by its own number as it was given, in any order, into any buffer that it fits in. Every other number is `no_such_caption`.
+- **`next` and `previous` never skip an exhibit, or offer a number that's `no_such_caption`,** on any pack that opens, however damaged. Stepping up from -1 visits exactly `count` rising numbers, and stepping down visits the same ones. In a numbered pack, they're all in range.
+- **`pack_numbered` refuses exactly** the collections that have a faulty number or are too large. It reports the lowest faulty number, and calls one with both faults out of range.
+- **The same pairs give the same bytes** in any order.
+- **Numbers add at most 16 bytes** to the plain list's pack, plus 4 for each exhibit, or 2 if all are below 65,536, or none if there are no gaps.
 - **The code is the best within the limit.** No other lengths of 1 to 15 bits that leave room for all their codes would make the coded text smaller. Of two bytes that are equally common, the lower never has the shorter code.
 - **A read agrees with the bit-by-bit walk** of the canonical code, on any pack that opens, however damaged. It gives the same text, or fails for the same reason. If it succeeds, it leaves the rest of the buffer alone.
 - **A caption that runs past its bounds is refused.** The codes of any text that a read gives are exactly the bits between that caption's bounds, and those are inside the coded text.
 - **Captions keep apart.** Whatever happens to the other captions' coded bits, the pack still opens and this caption reads the same. That doesn't cover damage to the header or the index.
-- **`open` accepts exactly the well-formed packs.** Those have possible sizes in the header, an index of the right size whose first and last positions are the coded text's ends, and lengths that make a complete code, a lone one-bit code or no code at all. Unless `longest` is 0, the index has to give some caption at least that many bits.
+- **`open` accepts exactly the well-formed packs.** Those have possible sizes in the header, an index of the right size whose first and last positions are the coded text's ends, and lengths that make a complete code, a lone one-bit code or no code at all. Unless `longest` is 0, the index has to give some caption at least that many bits. A numbered pack also has one number for each caption, all rising and in range.
 - **A damaged longest size can't ask for a vast buffer.** If nothing else has changed, the pack is refused, or `longest` is at most 15 times the real size. In any pack, neither `count` nor `longest` can be more than the pack's size in bits.
-- **`read` reports an unknown number** exactly when it's out of range, and never calls a buffer of `longest` bytes too small.
-- **Nothing panics or hangs.** That holds for `open` and `read` on any bytes, and for `pack` on any collection within its limit.
-- **`open` and `read` never allocate.** The compiler checks this in the package's own native build. It isn't checked again in your program, or for JavaScript.
+- **`read` reports an unknown number** exactly when it isn't one of the pack's, and then leaves the buffer alone. It never calls a buffer of `longest` bytes too small.
+- **Nothing panics or hangs.** That holds for `open`, `read`, `next` and `previous` on any bytes, for `pack_numbered` on any pairs, and for `pack` on any collection within its limit.
+- **`open`, `read`, `next` and `previous` never allocate.** The compiler checks this in the package's own native build. It isn't checked again in your program, or for JavaScript.
 
 The proofs take it that memory and stack don't run out, that Stet's standard library does what it claims, and that a parallel loop gives a plain loop's result.
 
@@ -70,7 +74,7 @@ The proofs take it that memory and stack don't run out, that Stet's standard lib
 - Which `OpenError` a bad pack gets. That it's refused is proved.
 - A pack has the same bytes as a plain packer's, however it's divided into parts. A small one is worked by hand, and four full-size ones are those that the first version wrote.
 - The tables fit in 5 KiB, and the index takes about two bytes for a caption of ordinary size.
-- Packing and reading back 100,000 captions takes under three seconds (test/full_size.stet).
-- A new program can add the package with no warning of a panic or a hang, and release the example above. That's slow/importer.sh, which takes minutes and isn't run by `stet test`. Run it after you change a proof, since an importer's proofs can fail where the package's own pass.
+- Packing and reading back 100,000 captions takes under three seconds, as a plain list or under scattered numbers (test/full_size.stet). That time is the only check that reading and stepping don't go through the exhibits one by one.
+- A new program can add the package with no warning of a panic or a hang, and release the example above with no warning to silence. That's slow/importer.sh, which takes minutes and isn't run by `stet test`. Run it after you change a proof, since an importer's proofs can fail where the package's own pass.
 
 The amounts of stack and the times given above aren't checked by anything.

@@ -45,7 +45,7 @@ demo/main.stet is a tiny audio guide: build it with `stet build demo/main.stet -
 - **A read** decodes four stretches of the caption side by side, in about 3 KB of stack. Three of them guess where a code starts, and a guess is only used if the stretch before it ends exactly there (src/lanes.stet).
 
 ## Speed
-bench/main.stet packs 100,000 invented captions from 30.1 MB into 17.1 MB, and reads them all back in a shuffled order. On a shared Xeon server, packing takes about 15 ms on four cores, and reading takes about 90 ms on one. The file says how to run it, and has some unusual loads too. test/full_size.stet times a collection of that size under scattered numbers.
+bench/main.stet packs 100,000 invented captions from 30.1 MB into 17.1 MB, and reads them all back in a shuffled order. On a shared Xeon server, packing takes about 11 ms on four cores or 30 ms on one, and reading takes about 70 ms on one. The file says how to run it, and has some unusual loads too. test/full_size.stet times a collection of that size under scattered numbers.
 
 ## What's proved
 These are proved of the tuned code that runs, with its tables, its four stretches and its parallel parts. The claims are on the public calls in captions.stet, and in proved.stet. src/format.stet says what a pack's bytes mean, and src/walk.stet is the bit-by-bit walk. Unless it names one kind of pack, each holds for both.

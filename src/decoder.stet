@@ -497,6 +497,36 @@ fn Decoder.decode_plainly(
   Progress { at, written }
 }
 
+// Decodes the bits from start up to end, which may spell up to `max_size` bytes, but only keeps the
+// bytes that fit in the output. Returns how many it kept, and the first that it didn't. The rest of
+// the output is left alone.
+pub fn Decoder.decode_start(
+  self,
+  bytes: [u8],
+  start: Int,
+  end: Int,
+  max_size: Size,
+  edit output: [u8],
+) -> (Size, u8?) fails DecodeError {
+  require 0 <= start <= end <= 8 * bytes.size
+
+  var at = start, size = 0, first_left_out: u8? = none
+  var window = u64(0), loaded_to = at
+  while at < end {
+    if loaded_to - at < max_length { (window, loaded_to) = (bits.peek(bytes, at), at + 57) }
+    symbol = @symbol_at(window) else fail :unknown_code
+    at += @lengths[symbol]
+    window = window <<% @lengths[symbol]
+    if at > end { fail :cut_short }
+    if size == max_size { fail :output_full }
+    if size < output.size { output[size] = symbol }
+    if size == output.size { first_left_out = symbol }
+    size += 1
+  }
+
+  (min(size, output.size), first_left_out)
+}
+
 // Returns the symbol whose code is at the top of the window.
 inline fn Decoder.symbol_at(self, window: u64) -> u8? {
   claim result == owner(@lengths, window >> (64 - max_length))

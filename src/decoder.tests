@@ -275,6 +275,43 @@ test "no entry takes a bit from a barrier that follows a code" (seed: u32) {
   }
 }
 
+test "keeping only the start of a text, worked by hand" {
+  // The codes are 10, 0, 110 and 111, and the text is 0, 1, 3, 2.
+  decoder = Decoder(Code(lengths_of([2, 1, 3, 3])))
+  bytes: [u8] = [0b1_10_0_111_1, 0b10_000000]
+  var output = [blank; 5]
+  expect decoder.decode_start(bytes, 1, 10, 4, edit output[..2]) is (2, some(3))
+  expect output == [0, 1, blank, blank, blank]
+  expect decoder.decode_start(bytes, 1, 10, 4, edit output) is (4, none)
+  expect output == [0, 1, 3, 2, blank]
+  expect decoder.decode_start(bytes, 1, 9, 4, edit output[..1]) fails :cut_short
+  expect decoder.decode_start(bytes, 1, 10, 3, edit output[..1]) fails :output_full
+}
+
+test "the start that's kept is the walk's, for any bits" (
+  seed: u32,
+  noise: Noise,
+  start: BitOffset,
+) {
+  lengths = each(random_lengths(seed), lengths_of([0, 1]))
+  decoder = Decoder(Code(lengths))
+  bytes = [u8(0)] + noise
+  var rng = random.new(seed)
+  for end in max(start, 8 * bytes.size - 16)..=8 * bytes.size {
+    (max_size, room) = (rng.below(end + 1), rng.below(2 * bytes.size))
+    walked = by_walking(lengths, bytes, start, end, max_size)
+    var output = List.filled(room, blank)
+    (size, next) = decoder.decode_start(bytes, start, end, max_size, edit output) catch error {
+      expect walked.error == error
+      continue
+    }
+
+    text = walked.output[..try walked.size]
+    expect size == min(room, text.size) and next == text.get(room)
+    expect output == text[..size] + List.filled(room - size, blank)
+  }
+}
+
 test "the tables fit in 5 KiB" {
   // memory_size rounds up, as an allocator would. It counts any 3,616 bytes as 4 KiB.
   size = try memory_size(Decoder(Code(staircase(8))))

@@ -30,6 +30,7 @@ import parallel
 import ./src/bits
 import ./src/code { Code }
 import ./src/counting { count_bytes }
+import ./src/cut
 import ./src/decoder { Decoder }
 import ./src/encoder { Encoder }
 import ./src/index { Index, Position }
@@ -576,6 +577,20 @@ pub fn Reader.read(self, number: Int, edit buffer: [u8]) -> Size fails ReadError
   @plain.read(position, edit buffer)
 }
 
+// How many bytes of a caption a preview gave, and whether it left any out.
+pub data Preview { size: Size, has_more: Bool }
+
+// Decodes as much of an exhibit's caption as fits in the buffer without splitting a UTF-8
+// character. The rest of the buffer is left alone, unless the call fails. If there's no such
+// exhibit, all of it is. It goes through the whole caption, so that it refuses a damaged one just
+// as a read does.
+pub fn Reader.preview(self, number: Int, edit buffer: [u8]) -> Preview fails ReadError {
+  claim never allocates
+
+  position = @exhibits.position_of(number) else fail :no_such_caption
+  @plain.preview(position, edit buffer)
+}
+
 // The nearest exhibit number above any number, if there is one.
 pub fn Reader.next(self, number: Int) -> Int? {
   claim never allocates
@@ -685,10 +700,7 @@ fn PlainReader.read(self, number: Int, edit buffer: [u8]) -> Size fails ReadErro
 
   claim if succeeds { buffer[result..] == (old buffer)[result..] }
 
-  if not (0 <= number < @count) { fail :no_such_caption }
-  start = @boundaries.position(number)
-  end = @boundaries.position(number + 1)
-  if not (start <= end <= @bit_count) { fail :out_of_bounds }
+  (start, end) = @bounds_of(number)
 
   // The decoder is only given the bytes that this caption has bits in.
   own_bytes = @coded[start / 8..end.ceil_div(8)]
@@ -713,4 +725,37 @@ fn PlainReader.read(self, number: Int, edit buffer: [u8]) -> Size fails ReadErro
       :output_full => if room < @longest { ReadError.buffer_too_small } else { ReadError.too_long }
     }
   }
+}
+
+fn PlainReader.preview(self, number: Int, edit buffer: [u8]) -> Preview fails ReadError {
+  (start, end) = @bounds_of(number)
+  own_bytes = @coded[start / 8..end.ceil_div(8)]
+  (from, to) = (start % 8, end - 8 * (start / 8))
+
+  // The cut isn't known until the buffer is full, so the bytes that may be past it are saved.
+  tail_at = max(buffer.size - cut.max_shortfall, 0)
+  var tail = [u8(0); cut.max_shortfall]
+  tail[..buffer.size - tail_at].copy_from(buffer[tail_at..])
+
+  (kept, left_out) = @tables.decode_start(own_bytes, from, to, @longest, edit buffer) catch error {
+    fail match error {
+      :unknown_code => ReadError.unknown_code
+      :cut_short => ReadError.overrun
+      :output_full => ReadError.too_long
+    }
+  }
+
+  next = left_out else return Preview { size: kept, has_more: false }
+  size = cut.shown_size(buffer, next)
+  buffer[size..].copy_from(tail[size - tail_at..kept - tail_at])
+  Preview { size, has_more: true }
+}
+
+// The bits of the coded text at which a caption starts and ends.
+inline fn PlainReader.bounds_of(self, number: Int) -> (Position, Position) fails ReadError {
+  if not (0 <= number < @count) { fail :no_such_caption }
+  start = @boundaries.position(number)
+  end = @boundaries.position(number + 1)
+  if not (start <= end <= @bit_count) { fail :out_of_bounds }
+  (start, end)
 }

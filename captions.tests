@@ -454,3 +454,84 @@ test "with any one bit flipped, a pack is refused or steps through just its exhi
     }
   }
 }
+
+// Neighboring bytes differ, so one that's put back in the wrong place is noticed.
+fn marked_buffer(size: Size) -> List<u8> { List.filled_by(size, at => u8(1 + at % 31)) }
+
+data Line { text: List<u8>, has_more: Bool }
+
+fn with_more(text: [u8]) -> Line { Line { text, has_more: true } }
+fn no_more(text: [u8]) -> Line { Line { text, has_more: false } }
+
+// Previews into a buffer of the given size, and expects the rest of it to be left alone.
+fn previewed(reader: Reader, number: Int, buffer_size: Size) -> Line {
+  var buffer = marked_buffer(buffer_size)
+  preview = reader.preview(number, edit buffer)
+  expect buffer[preview.size..] == marked_buffer(buffer_size)[preview.size..]
+  Line { text: buffer[..preview.size], has_more: preview.has_more }
+}
+
+fn harbor_with_cafe() -> List<u8> { pack_numbered(harbor() + [(300, "Café 1900".bytes)]) }
+
+test "a preview gives what fits, and says whether there's more" {
+  packed = harbor_with_cafe()
+  reader = open(packed)
+  expect previewed(reader, 90_210, 4) == with_more("Figu")
+  expect previewed(reader, 205, 4) == with_more("Sext")
+  expect previewed(reader, 101, 4) == no_more("Bell")
+  expect previewed(reader, 90_210, 20) == no_more("Figurehead")
+
+  var small = [u8(0); 4]
+  expect reader.read(90_210, edit small) fails :buffer_too_small
+}
+
+test "a preview can have an empty buffer or an empty caption" {
+  packed = harbor_with_cafe()
+  reader = open(packed)
+  expect previewed(reader, 101, 0) == with_more("")
+  expect previewed(reader, 102, each(0, 4)) == no_more("")
+}
+
+test "any other number has no preview, and leaves the buffer alone" {
+  packed = harbor_with_cafe()
+  var buffer = marked_buffer(each(0, 4))
+  expect open(packed).preview(each(-1, 103, 4_294_967_397), edit buffer) fails :no_such_caption
+  expect buffer == marked_buffer(buffer.size)
+}
+
+test "a preview doesn't split a character of two bytes" {
+  packed = harbor_with_cafe()
+  reader = open(packed)
+  expect previewed(reader, 300, 3) == with_more("Caf")
+  expect previewed(reader, 300, 4) == with_more("Caf")
+  expect previewed(reader, 300, 5) == with_more("Café")
+  expect previewed(reader, 300, 9) == with_more("Café 190")
+  expect previewed(reader, 300, 10) == no_more("Café 1900")
+}
+
+test "a preview doesn't split a character of four bytes" {
+  caption: [u8] = [0xf0, 0x9f, 0x94, 0x94, '!']
+  packed = pack([caption])
+  reader = open(packed)
+  expect previewed(reader, 0, each(1, 2, 3)) == with_more("")
+  expect previewed(reader, 0, 4) == with_more(caption[..4])
+  expect previewed(reader, 0, 5) == no_more(caption)
+}
+
+test "a preview of bytes that aren't UTF-8 falls short by three at most, or fills the buffer" {
+  packed = pack([[0x41, 0x80, 0x80, 0x80, 0x80, 0x80], [0x80, 0x80, 0x80], [0x41, 0xc3]])
+  reader = open(packed)
+  expect previewed(reader, 0, 3) == with_more("")
+  expect previewed(reader, 0, 4) == with_more([0x41, 0x80, 0x80, 0x80])
+  expect previewed(reader, 1, 2) == with_more([0x80, 0x80])
+  expect previewed(reader, 2, 2) == no_more([0x41, 0xc3])
+}
+
+test "a plain list has previews, even of a million bytes" {
+  packed = pack(["Bell", "", List.filled(1_000_000, u8('a'))])
+  reader = open(packed)
+  expect previewed(reader, 0, 3) == with_more("Bel")
+  expect previewed(reader, 1, 3) == no_more("")
+  expect previewed(reader, 2, 3) == with_more("aaa")
+  expect previewed(reader, 3, 3) fails ReadError.no_such_caption
+}

@@ -535,3 +535,67 @@ test "a plain list has previews, even of a million bytes" {
   expect previewed(reader, 2, 3) == with_more("aaa")
   expect previewed(reader, 3, 3) fails ReadError.no_such_caption
 }
+
+// The plain preview, which has the whole caption and tries every size.
+fn plain_preview(caption: [u8], buffer_size: Size) -> Line {
+  if caption.size <= buffer_size { return no_more(caption) }
+  sizes = List.filled_by(buffer_size + 1, size => size)
+  allowed = sizes.filter(size => buffer_size - size <= 3 and not (0x80 <= caption[size] <= 0xbf))
+  with_more(caption[..allowed.max() else buffer_size])
+}
+
+test "a preview is the plain one, for any buffer and either kind of pack" (seed: u32) {
+  var rng = random.new(seed)
+  edges: [u8] = [0, 'a', 0x7f, 0x80, 0x80, 0xa9, 0xbf, 0xbf, 0xc0, 0xff]
+  texts = List.filled_by(4, _ => List.filled_by(rng.below(50), _ => edges[rng.below(edges.size)]))
+  plain = pack(texts.map(text => text[..]))
+  numbered = pack_numbered(List.filled_by(texts.size, at => (900 - 7 * at, texts[at][..])))
+  (by_position, by_number) = (open(plain), open(numbered))
+  for at, text in texts {
+    for size in 0..text.size + 3 {
+      expect previewed(by_position, at, size) == plain_preview(text, size)
+      expect previewed(by_number, 900 - 7 * at, size) == plain_preview(text, size)
+    }
+  }
+}
+
+test "a preview of UTF-8 is UTF-8, and has every character that fits" (text: Text) {
+  caption = "é{text}€🔔"
+  packed = pack([caption.bytes])
+  reader = open(packed)
+  for size in 0..=caption.size {
+    expect previewed(reader, 0, size).text == caption.first_bytes(size).bytes
+  }
+}
+
+test "a preview refuses a damaged caption, even if the damage is past the cut" {
+  var buffer = marked_buffer(each(0, 1, 100))
+  (packed, expected) = each(
+    (with_byte(small_pack(), small_index_at + 2, 0x56), ReadError.overrun),
+    (with_byte(small_pack(), small_index_at + 2, 0xa6), ReadError.out_of_bounds),
+    (with_byte(small_pack(), coded_at, 0), ReadError.too_long),
+    (with_byte(pack(["aaaa"]), coded_at, 0b0001_0000), ReadError.unknown_code),
+  )
+
+  expect open(packed).preview(0, edit buffer) fails error and error == expected
+}
+
+test "with any one bit flipped, a preview agrees with a read" {
+  packed = each(harbor_with_cafe(), small_pack(), pack(["aaaa", "a"]))
+  for bit in 0..8 * packed.size {
+    var damaged = copy packed
+    flip(edit damaged, bit)
+    reader = open(damaged) catch _ { continue }
+    for number in visited(reader) {
+      for size in [0, 1, 4, 20] {
+        caption = read_copy(reader, number) catch reason {
+          var buffer = marked_buffer(size)
+          expect reader.preview(number, edit buffer) fails error and error == reason
+          continue
+        }
+
+        expect previewed(reader, number, size) == plain_preview(caption, size)
+      }
+    }
+  }
+}

@@ -1,7 +1,7 @@
 // Packs 100,000 captions of about 300 bytes each, reads them all back in a shuffled order, and
 // prints how long that took. It fails if any caption differs, if that took too long, or if a pack
 // isn't the one that the first version of this package wrote. It also packs them under scattered
-// exhibit numbers, and steps through those.
+// exhibit numbers, and steps through those to read or preview each.
 
 import captions
 import codec
@@ -107,12 +107,40 @@ fn measure_numbered(collection: [List<u8>]) {
   }
 }
 
+fn measure_previews(collection: [List<u8>]) {
+  exhibits = List.filled_by(collection.size, at => (scattered_number(at), collection[at][..]))
+
+  start = Clock.monotonic()
+  packed = captions.pack_numbered(exhibits)
+  packed_at = Clock.monotonic()
+
+  reader = captions.open(packed)
+  var line = [u8(0); 32], number = -1
+  for caption in collection {
+    number = reader.next(number) else fail Failure { problem: "previews: no step from {number}" }
+    preview = reader.preview(number, edit line)
+    if line[..preview.size] != caption.first_items(32) or preview.has_more != (caption.size > 32) {
+      fail Failure { problem: "previews: caption {number} has the wrong preview" }
+    }
+  }
+
+  end = Clock.monotonic()
+  total = collection.sum(caption => caption.size)
+  Console.print("previews: {total.with_commas()} bytes became {packed.size.with_commas()}")
+  Console.print("  packed in {(packed_at - start).ms()} ms, shown in {(end - packed_at).ms()} ms")
+  if end - start > time_limit {
+    fail Failure { problem: "previews: took more than {time_limit}" }
+  }
+}
+
 fn main() {
   var rng = random.new(1)
   words = vocabulary.words().list()
   prose = List.filled_by(caption_count, _ => invented_prose(edit rng, words))
   measure("prose", "70a881eb675bd0ee", prose)
   measure_numbered(prose)
+  ascii_prose = prose.map(caption => caption.map(byte => byte & 0x7f))
+  measure_previews(ascii_prose)
   measure("random bytes", "31f393dd303ab55b", List.filled_by(caption_count, _ => rng.bytes(300)))
   measure("one symbol", "4b3ffac399c09150", List.filled(caption_count, List.filled(300, u8('a'))))
   measure("one huge caption", "709c627fb87e6bb1", [rng.bytes(300 * caption_count)])

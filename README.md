@@ -1,6 +1,6 @@
 # Pocket Caption Coder
 
-A Stet package that packs a collection of captions under one shared Huffman code, and reads back any one of them without touching the rest. Its decoding tables take 3,616 bytes, and opening a pack, reading a caption and stepping to another allocate nothing.
+A Stet package that packs a collection of captions under one shared Huffman code, and reads back any one of them without touching the rest. Its decoding tables take 3,616 bytes, and opening a pack, reading or previewing a caption and stepping to another allocate nothing.
 
 Add it to a program with `stet add PATH/TO/THIS/FOLDER museum/captions`, and then:
 
@@ -18,6 +18,12 @@ fn main() {
   var buffer = List.filled(reader.longest, u8(0))
   size = reader.read(205, edit buffer)
   Console.print(buffer[..size].utf8_lossy())  // A sailor's valentine.
+
+  // A preview needs no room for the rest of the caption.
+  var line = [u8(0); 13]
+  preview = reader.preview(101, edit line)
+  ending = if preview.has_more { "…" } else { "" }
+  Console.print("{line[..preview.size].utf8_lossy()}{ending}")  // A ship's bell…
 }
 ```
 
@@ -28,6 +34,7 @@ fn main() {
 | `open(packed)` | Returns a `Reader` for either kind of pack, which borrows the bytes. It fails with an `OpenError` if the exhibit numbers, the header, the code lengths or the pack's size is impossible. |
 | `reader.count`, `reader.longest` | How many exhibits there are, and the size of a buffer that holds any of their captions. |
 | `reader.read(number, edit buffer)` | Decodes an exhibit's caption into the buffer, and returns its size. It fails with a `ReadError` for an unknown number, too small a buffer, or a caption that runs past its bounds or has bits that aren't a code. An unknown number leaves the buffer alone, but any other failure may have written to it. |
+| `reader.preview(number, edit buffer)` | Decodes the start of an exhibit's caption into a buffer of any size, even 0, and returns a `Preview` with its `size` and `has_more`. A caption that fits is given whole. Otherwise the cut moves back by up to three bytes, so as not to split a UTF-8 character, or the buffer is filled if that doesn't help. The buffer past `size` is left alone. It fails as `read` does, but never for too small a buffer. |
 | `reader.next(number)`, `reader.previous(number)` | The nearest exhibit number above or below any number, or none. Exhibits with empty captions count, and there's no wrapping round. |
 
 There's no checksum, so damage can give wrong text or wrong numbers, and often does so with no error. A guide whose memory can decay should check its whole copy before opening it, for example against a hash that was made when it was packed. A pack that you didn't make can have a `longest` of up to eight times its own size, so check that before you allocate, or read into a fixed buffer.
@@ -43,9 +50,10 @@ demo/main.stet is a tiny audio guide: build it with `stet build demo/main.stet -
 - **The packer** counts and encodes two bytes at a time, in parts of about a megabyte. A part's counts say where the next one starts, so each is written straight to its place. It uses about 145 KB of stack on each thread.
 - **The decoder** looks up 10 bits at a time, which gives one or two bytes. Longer codes go through a second table.
 - **A read** decodes four stretches of the caption side by side, in about 3 KB of stack. Three of them guess where a code starts, and a guess is only used if the stretch before it ends exactly there (src/lanes.stet).
+- **A preview** decodes the whole caption, one code at a time, and keeps only what fits. So it refuses a damaged caption even if the damage is past the cut, and its time grows with the caption's size. src/cut.stet chooses the cut.
 
 ## Speed
-bench/main.stet packs 100,000 invented captions from 30.1 MB into 17.1 MB, and reads them all back in a shuffled order. On a shared Xeon server, packing takes about 11 ms on four cores or 30 ms on one, and reading takes about 70 ms on one. The file says how to run it, and has some unusual loads too. test/full_size.stet times a collection of that size under scattered numbers.
+bench/main.stet packs 100,000 invented captions from 30.1 MB into 17.1 MB, and reads them all back in a shuffled order. On a shared Xeon server, packing takes about 11 ms on four cores or 30 ms on one, and reading takes about 70 ms on one. The file says how to run it, and has some unusual loads too. test/full_size.stet times a collection of that size under scattered numbers, where previewing them all takes about 200 ms.
 
 ## What's proved
 These are proved of the tuned code that runs, with its tables, its four stretches and its parallel parts. The claims are on the public calls in captions.stet, and in proved.stet. src/format.stet says what a pack's bytes mean, and src/walk.stet is the bit-by-bit walk. Unless it names one kind of pack, each holds for both.
@@ -74,7 +82,7 @@ The proofs take it that memory and stack don't run out, that Stet's standard lib
 - Which `OpenError` a bad pack gets. That it's refused is proved.
 - A pack has the same bytes as a plain packer's, however it's divided into parts. A small one is worked by hand, and four full-size ones are those that the first version wrote.
 - The tables fit in 5 KiB, and the index takes about two bytes for a caption of ordinary size.
-- Packing and reading back 100,000 captions takes under three seconds, as a plain list or under scattered numbers (test/full_size.stet). That time is the only check that reading and stepping don't go through the exhibits one by one.
+- Packing and reading back 100,000 captions takes under three seconds, as a plain list or under scattered numbers (test/full_size.stet). So does packing, stepping and previewing. Those times are the only check that reading, previewing and stepping don't go through the exhibits one by one.
 - A new program can add the package with no warning of a panic or a hang, and release the example above with no warning to silence. That's slow/importer.sh, which takes minutes and isn't run by `stet test`. Run it after you change a proof, since an importer's proofs can fail where the package's own pass.
 
 The amounts of stack and the times given above aren't checked by anything.

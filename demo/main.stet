@@ -1,5 +1,5 @@
-// A tiny audio guide. It packs a gallery's captions, and shows the ones that a visitor keys in or
-// reaches by the arrow keys.
+// A tiny audio guide. It packs a gallery's captions, lists a line of each, and shows the ones that
+// a visitor keys in or reaches by the arrow keys.
 
 import captions
 
@@ -12,12 +12,18 @@ const gallery: List<(Int, Text)> = [
   (90_210, "The last of the harbor's herring boats, built on this beach without any drawings."),
 ]
 
+// How many bytes a line of the menu holds.
+const line_size = 32
+
 fn main() {
   // This is done once, ahead of time. The bytes are all that the guide has to store.
   packed = captions.pack_numbered(gallery.map(((number, caption)) => (number, caption.bytes)))
 
-  // The guide opens them as it starts, and keeps one buffer for every caption.
+  // The guide opens them as it starts.
   reader = captions.open(packed)
+  list_gallery(reader)
+
+  // It keeps one buffer for every caption that's shown in full.
   var buffer = List.filled(reader.longest, u8(0))
   for exhibit in [205, 101, 102, 103] { show(reader, exhibit, edit buffer) }
 
@@ -26,11 +32,33 @@ fn main() {
   if reader.previous(101) is some(exhibit) { show(reader, exhibit, edit buffer) }
 }
 
+// The menu only needs room for one line, however long the captions are.
+fn list_gallery(reader: captions.Reader) {
+  var line = [u8(0); line_size], at = -1
+  while reader.next(at) is some(exhibit) {
+    at = exhibit
+    preview = reader.preview(exhibit, edit line) catch error {
+      Console.print("{exhibit}: {error}")
+      continue
+    }
+
+    text = line[..preview.size]
+    shown = if preview.has_more { "{text.utf8_lossy()}…" } else { as_shown(text) }
+    Console.print("{exhibit}: {shown}")
+  }
+
+  Console.print("")
+}
+
 fn show(reader: captions.Reader, exhibit: Int, edit buffer: [u8]) {
   size = reader.read(exhibit, edit buffer) catch error {
     Console.print("{exhibit}: {error}")
     return
   }
 
-  Console.print("{exhibit}: {if size == 0 { "(no caption)" } else { buffer[..size].utf8_lossy() }}")
+  Console.print("{exhibit}: {as_shown(buffer[..size])}")
+}
+
+fn as_shown(caption: [u8]) -> Text {
+  if caption.is_empty() { "(no caption)" } else { caption.utf8_lossy() }
 }

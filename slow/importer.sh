@@ -26,6 +26,7 @@ if grep -iE 'warning|allow\(' "$scratch/checked" src/main.stet; then
 fi
 
 stet release --fresh
-test "$(out/main)" = "A sailor's valentine."
+test "$(out/main)" = "A sailor's valentine.
+A ship's bell…"
 stet prove deps
 echo "an importer can release the example, and prove all of the package's claims"

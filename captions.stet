@@ -586,6 +586,23 @@ pub data Preview { size: Size, has_more: Bool }
 // as a read does.
 pub fn Reader.preview(self, number: Int, edit buffer: [u8]) -> Preview fails ReadError {
   claim never allocates
+  claim never panics
+  claim terminates
+  claim (fails :no_such_caption) == not numbers_in(@packed).has(number)
+  claim if fails :no_such_caption { buffer == old buffer }
+  claim never (fails :buffer_too_small)
+  claim if succeeds { result.size <= buffer.size }
+
+  // It gives the start of what a read with room for any caption gives, or fails for the same
+  // reason.
+  claim if fails error {
+    caption_in(@packed, number, @longest) fails reason and reason == error
+  }
+
+  claim if succeeds {
+    caption_in(@packed, number, @longest) returns text
+      and is_preview_of(text, result, old buffer, buffer)
+  }
 
   position = @exhibits.position_of(number) else fail :no_such_caption
   @plain.preview(position, edit buffer)
@@ -728,9 +745,23 @@ fn PlainReader.read(self, number: Int, edit buffer: [u8]) -> Size fails ReadErro
 }
 
 fn PlainReader.preview(self, number: Int, edit buffer: [u8]) -> Preview fails ReadError {
+  claim never panics
+  claim terminates
+  claim (fails :no_such_caption) == (number < 0 or number >= @count)
+  claim never (fails :buffer_too_small)
+  claim if fails error {
+    caption_at(@packed, number, @longest) fails reason and reason == error
+  }
+
+  claim if succeeds {
+    caption_at(@packed, number, @longest) returns text
+      and is_preview_of(text, result, old buffer, buffer)
+  }
+
   (start, end) = @bounds_of(number)
   own_bytes = @coded[start / 8..end.ceil_div(8)]
   (from, to) = (start % 8, end - 8 * (start / 8))
+  proof walk.same_walk(@tables.lengths, own_bytes, from, to, @longest, @coded, start - from)
 
   // The cut isn't known until the buffer is full, so the bytes that may be past it are saved.
   tail_at = max(buffer.size - cut.max_shortfall, 0)

@@ -2,8 +2,8 @@
 // it.
 
 import ./captions {
-  Exhibit, boundary_in, caption_at, caption_in, captions_of, coded_in, is_pack, is_plain_pack,
-  lengths_in, numbers_in, plain_in,
+  Exhibit, Preview, boundary_in, caption_at, caption_in, captions_of, coded_in, is_pack,
+  is_plain_pack, is_preview_of, lengths_in, numbers_in, plain_in,
 }
 import ./src/bits { same_bits }
 import ./src/lengths { size_limit }
@@ -86,6 +86,48 @@ pub fn reads_no_other(exhibits: [Exhibit], number: Int, edit buffer: [u8]) -> Bo
   reader = captions.open(packed)
   _ = reader.read(number, edit buffer) catch error { return error is :no_such_caption }
   false
+}
+
+// A preview is the start of the caption that was packed, in a buffer of any size. It says that
+// there's more exactly when some was left out, which is only when the caption doesn't fit.
+pub fn previews_caption(collection: [[u8]], number: Size, edit buffer: [u8]) -> Preview {
+  require collection.sum(caption => caption.size) < size_limit, number < collection.size
+  spec whole = collection[number]
+  claim succeeds and is_preview_of(whole, result, old buffer, buffer)
+  claim succeeds and buffer[..result.size] == whole[..result.size]
+  claim succeeds and result.has_more == (whole.size > buffer.size)
+
+  packed = captions.pack(collection)
+  proof reads_by_position(packed, number, captions.longest_in(packed), whole)
+  preview_known(packed, number, edit buffer, proof_only(collection[number]))
+}
+
+pub fn previews_exhibit(exhibits: [Exhibit], which: Size, edit buffer: [u8]) -> Preview {
+  proved require can_be_packed(exhibits)
+  require which < exhibits.size
+  spec whole = exhibits[which].1
+  claim succeeds and is_preview_of(whole, result, old buffer, buffer)
+  claim succeeds and buffer[..result.size] == whole[..result.size]
+  claim succeeds and result.has_more == (whole.size > buffer.size)
+
+  (number, caption) = exhibits[which]
+  packed = captions.pack_numbered(exhibits)
+  preview_known(packed, number, edit buffer, proof_only(caption))
+}
+
+// Opens a pack, and previews a caption that it's known to have.
+fn preview_known(
+  packed: [u8],
+  number: Int,
+  edit buffer: [u8],
+  caption: ProofOnly<[u8]>,
+) -> Preview {
+  spec longest = captions.longest_in(plain_in(packed))
+  proved require is_pack(packed)
+  proved require caption_in(packed, number, longest) returns text and text == caption
+  claim succeeds and is_preview_of(caption, result, old buffer, buffer)
+
+  captions.open(packed).preview(number, edit buffer)
 }
 
 pub fn numbered_knows_sizes(exhibits: [Exhibit]) -> (Size, Size) {

@@ -509,12 +509,35 @@ pub fn Decoder.decode_start(
   edit output: [u8],
 ) -> (Size, u8?) fails DecodeError {
   require 0 <= start <= end <= 8 * bytes.size
+  claim never panics
+  claim terminates
+
+  // It keeps the start of the text that a walk finds, or fails for the same reason.
+  spec walked = walk.walk(@lengths, bytes, start, end, max_size)
+  claim if fails error { walked.error == error }
+  claim if succeeds {
+    walked.error is none and result.0 == min(walked.text.size, output.size)
+  }
+
+  claim if succeeds { output == walked.text[..result.0] + (old output)[result.0..] }
+  claim if succeeds { result.1 == walked.text.get(output.size) }
 
   var at = start, size = 0, first_left_out: u8? = none
   var window = u64(0), loaded_to = at
+  spec var text: [u8] = []
+  proof stays(@lengths, bytes, start, text)
   while at < end {
+    invariant at == loaded_to or (loaded_to - at <= 57 and shows(window, bytes, at, loaded_to - at))
+    invariant advances(@lengths, bytes, start, [], at, text) and at <= end
+    invariant size == text.size and size <= max_size and first_left_out == text.get(output.size)
+    invariant every i in 0..output.size { output[i] == (text.get(i) else (old output)[i]) }
+    decreases max_size - size
+
     if loaded_to - at < max_length { (window, loaded_to) = (bits.peek(bytes, at), at + 57) }
+    spec shown = loaded_to - at
+    proof takes_step(@lengths, window, bytes, shown, start, [], at, text, end, max_size)
     symbol = @symbol_at(window) else fail :unknown_code
+    proof bits.shifted_shows(window, bytes, at, shown, @lengths[symbol], shown - @lengths[symbol])
     at += @lengths[symbol]
     window = window <<% @lengths[symbol]
     if at > end { fail :cut_short }
@@ -522,8 +545,10 @@ pub fn Decoder.decode_start(
     if size < output.size { output[size] = symbol }
     if size == output.size { first_left_out = symbol }
     size += 1
+    spec text = text + [symbol]
   }
 
+  proof walk_follows(@lengths, bytes, start, [], end, text, end, max_size)
   (min(size, output.size), first_left_out)
 }
 

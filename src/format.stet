@@ -41,6 +41,13 @@ pub spec fn caption_in(packed: [u8], number: Int, buffer_size: Int) -> [u8] fail
   caption_at(plain_in(packed), position, buffer_size)
 }
 
+// Whether a preview put the right start of a caption in a buffer, and left the rest as it was.
+pub spec fn is_preview_of(caption: [u8], preview: Preview, before: [u8], after: [u8]) -> Bool {
+  cut.is_cut(preview.size, caption, before.size)
+    and preview.has_more == (preview.size < caption.size)
+    and after == caption[..preview.size] + before[preview.size..]
+}
+
 pub spec fn numbers_of(exhibits: [Exhibit]) -> [Int] { exhibits.map(exhibit => exhibit.0) }
 pub spec fn captions_of(exhibits: [Exhibit]) -> [[u8]] { exhibits.map(exhibit => exhibit.1) }
 

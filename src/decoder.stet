@@ -525,9 +525,11 @@ pub fn Decoder.decode_start(
   var at = start, size = 0, first_left_out: u8? = none
   var window = u64(0), loaded_to = at
   spec var text: [u8] = []
-  proof stays(@lengths, bytes, start, text)
   while at < end {
+    // The window has the bits from here up to where it was loaded.
     invariant at == loaded_to or (loaded_to - at <= 57 and shows(window, bytes, at, loaded_to - at))
+
+    // The text is what the bits so far spell, and the output has as much of it as fits.
     invariant advances(@lengths, bytes, start, [], at, text) and at <= end
     invariant size == text.size and size <= max_size and first_left_out == text.get(output.size)
     invariant every i in 0..output.size { output[i] == (text.get(i) else (old output)[i]) }

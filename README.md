@@ -34,7 +34,7 @@ fn main() {
 | `open(packed)` | Returns a `Reader` for either kind of pack, which borrows the bytes. It fails with an `OpenError` if the exhibit numbers, the header, the code lengths or the pack's size is impossible. |
 | `reader.count`, `reader.longest` | How many exhibits there are, and the size of a buffer that holds any of their captions. |
 | `reader.read(number, edit buffer)` | Decodes an exhibit's caption into the buffer, and returns its size. It fails with a `ReadError` for an unknown number, too small a buffer, or a caption that runs past its bounds or has bits that aren't a code. An unknown number leaves the buffer alone, but any other failure may have written to it. |
-| `reader.preview(number, edit buffer)` | Decodes the start of an exhibit's caption into a buffer of any size, even 0, and returns a `Preview` with its `size` and `has_more`. A caption that fits is given whole. Otherwise the cut moves back by up to three bytes, so as not to split a UTF-8 character, or the buffer is filled if that doesn't help. The buffer past `size` is left alone. It fails as `read` does, but never for too small a buffer. |
+| `reader.preview(number, edit buffer)` | Decodes the start of an exhibit's caption into a buffer of any size, even 0, and returns a `Preview` with its `size` and `has_more`. A caption that fits is given whole. Otherwise the cut moves back by up to three bytes, so as not to split a UTF-8 character, or the buffer is filled if that doesn't help. The buffer past `size` is left alone. It fails as `read` does, but never for too small a buffer, and a damaged caption may have written to the buffer. |
 | `reader.next(number)`, `reader.previous(number)` | The nearest exhibit number above or below any number, or none. Exhibits with empty captions count, and there's no wrapping round. |
 
 There's no checksum, so damage can give wrong text or wrong numbers, and often does so with no error. A guide whose memory can decay should check its whole copy before opening it, for example against a hash that was made when it was packed. A pack that you didn't make can have a `longest` of up to eight times its own size, so check that before you allocate, or read into a fixed buffer.
@@ -56,9 +56,11 @@ demo/main.stet is a tiny audio guide: build it with `stet build demo/main.stet -
 bench/main.stet packs 100,000 invented captions from 30.1 MB into 17.1 MB, and reads them all back in a shuffled order. On a shared Xeon server, packing takes about 11 ms on four cores or 30 ms on one, and reading takes about 70 ms on one. The file says how to run it, and has some unusual loads too. test/full_size.stet times a collection of that size under scattered numbers, where previewing them all takes about 200 ms.
 
 ## What's proved
-These are proved of the tuned code that runs, with its tables, its four stretches and its parallel parts. The claims are on the public calls in captions.stet, and in proved.stet. src/format.stet says what a pack's bytes mean, and src/walk.stet is the bit-by-bit walk. Unless it names one kind of pack, each holds for both.
+These are proved of the tuned code that runs, with its tables, its four stretches and its parallel parts. The claims are on the public calls in captions.stet, and in proved.stet. src/format.stet says what a pack's bytes mean, src/cut.stet says where a preview ends, and src/walk.stet is the bit-by-bit walk. Unless it names one kind of pack, each holds for both.
 
 - **Every caption reads back exactly.** What `pack` or `pack_numbered` returns always opens, with the right `count` and `longest`. Each caption then reads by its own number as it was given, in any order, into any buffer that it fits in. Every other number is `no_such_caption`.
+- **A preview is the start of its own caption,** for every exhibit that was packed and a buffer of any size. It has more exactly when some was left out, which is exactly when the caption doesn't fit. The cut is then the longest start that fits, is at most three bytes short, and isn't followed by a byte from 0x80 to 0xBF, or the full buffer if there's no such start. The rest of the buffer is left alone.
+- **A preview agrees with a read** into a buffer of `longest` bytes, on any pack that opens, however damaged. It gives that start of the same text, or fails for the same reason, which is never `buffer_too_small`.
 - **`next` and `previous` never skip an exhibit, or offer a number that's `no_such_caption`,** on any pack that opens, however damaged. Stepping up from -1 visits exactly `count` rising numbers, and stepping down visits the same ones. In a numbered pack, they're all in range.
 - **`pack_numbered` refuses exactly** the collections that have a faulty number or are too large. It reports the lowest faulty number, and calls one with both faults out of range.
 - **The same pairs give the same bytes** in any order.
@@ -69,9 +71,9 @@ These are proved of the tuned code that runs, with its tables, its four stretche
 - **Captions keep apart.** Whatever happens to the other captions' coded bits, the pack still opens and this caption reads the same. That doesn't cover damage to the header or the index.
 - **`open` accepts exactly the well-formed packs.** Those have possible sizes in the header, an index of the right size whose first and last positions are the coded text's ends, and lengths that make a complete code, a lone one-bit code or no code at all. Unless `longest` is 0, the index has to give some caption at least that many bits. A numbered pack also has one number for each caption, all rising and in range.
 - **A damaged longest size can't ask for a vast buffer.** If nothing else has changed, the pack is refused, or `longest` is at most 15 times the real size. In any pack, neither `count` nor `longest` can be more than the pack's size in bits.
-- **`read` reports an unknown number** exactly when it isn't one of the pack's, and then leaves the buffer alone. It never calls a buffer of `longest` bytes too small.
-- **Nothing panics or hangs.** That holds for `open`, `read`, `next` and `previous` on any bytes, for `pack_numbered` on any pairs, and for `pack` on any collection within its limit.
-- **`open`, `read`, `next` and `previous` never allocate.** The compiler checks this in the package's own native build. It isn't checked again in your program, or for JavaScript.
+- **`read` and `preview` report an unknown number** exactly when it isn't one of the pack's, and then leave the buffer alone. `read` never calls a buffer of `longest` bytes too small.
+- **Nothing panics or hangs.** That holds for `open`, `read`, `preview`, `next` and `previous` on any bytes, for `pack_numbered` on any pairs, and for `pack` on any collection within its limit.
+- **`open`, `read`, `preview`, `next` and `previous` never allocate.** The compiler checks this in the package's own native build. It isn't checked again in your program, or for JavaScript.
 
 The proofs take it that memory and stack don't run out, that Stet's standard library does what it claims, and that a parallel loop gives a plain loop's result.
 
@@ -81,6 +83,7 @@ The proofs take it that memory and stack don't run out, that Stet's standard lib
 ## What's only tested
 - Which `OpenError` a bad pack gets. That it's refused is proved.
 - A pack has the same bytes as a plain packer's, however it's divided into parts. A small one is worked by hand, and four full-size ones are those that the first version wrote.
+- A preview of UTF-8 is itself UTF-8, with every character that fits. The rule for the cut is proved in terms of bytes.
 - The tables fit in 5 KiB, and the index takes about two bytes for a caption of ordinary size.
 - Packing and reading back 100,000 captions takes under three seconds, as a plain list or under scattered numbers (test/full_size.stet). So does packing, stepping and previewing. Those times are the only check that reading, previewing and stepping don't go through the exhibits one by one.
 - A new program can add the package with no warning of a panic or a hang, and release the example above with no warning to silence. That's slow/importer.sh, which takes minutes and isn't run by `stet test`. Run it after you change a proof, since an importer's proofs can fail where the package's own pass.

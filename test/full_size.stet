@@ -107,6 +107,14 @@ fn measure_numbered(collection: [List<u8>]) {
   }
 }
 
+// Prose is either empty or longer than a line, so a few captions are cut to sizes around a line's.
+fn ascii_captions(prose: [List<u8>]) -> List<List<u8>> {
+  List.filled_by(prose.size, at => {
+    caption = if at % 10_000 <= 40 { prose[at].first_items(at % 10_000) } else { prose[at][..] }
+    caption.map(byte => byte & 0x7f)
+  })
+}
+
 fn measure_previews(collection: [List<u8>]) {
   exhibits = List.filled_by(collection.size, at => (scattered_number(at), collection[at][..]))
 
@@ -124,6 +132,10 @@ fn measure_previews(collection: [List<u8>]) {
     }
   }
 
+  if reader.next(number) is not none {
+    fail Failure { problem: "previews: the steps don't end at the last exhibit" }
+  }
+
   end = Clock.monotonic()
   total = collection.sum(caption => caption.size)
   Console.print("previews: {total.with_commas()} bytes became {packed.size.with_commas()}")
@@ -139,8 +151,7 @@ fn main() {
   prose = List.filled_by(caption_count, _ => invented_prose(edit rng, words))
   measure("prose", "70a881eb675bd0ee", prose)
   measure_numbered(prose)
-  ascii_prose = prose.map(caption => caption.map(byte => byte & 0x7f))
-  measure_previews(ascii_prose)
+  measure_previews(ascii_captions(prose))
   measure("random bytes", "31f393dd303ab55b", List.filled_by(caption_count, _ => rng.bytes(300)))
   measure("one symbol", "4b3ffac399c09150", List.filled(caption_count, List.filled(300, u8('a'))))
   measure("one huge caption", "709c627fb87e6bb1", [rng.bytes(300 * caption_count)])

@@ -229,7 +229,7 @@ test "bits that aren't a code are refused" {
   expect read_copy(open(with_byte(pack(["aaaa"]), coded_at, 0b0010_0000)), 0) fails :unknown_code
 }
 
-test "a caption reads back whatever happens to the others' bits" (
+test "a caption reads back and previews whatever happens to the others' bits" (
   captions: List<List<u8>>,
   seed: u32,
 ) {
@@ -244,6 +244,9 @@ test "a caption reads back whatever happens to the others' bits" (
     }
 
     expect read_copy(open(damaged), number) == caption
+    for size in [0, caption.size / 2, caption.size, caption.size + 1] {
+      expect previewed(open(damaged), number, size) == plain_preview(caption, size)
+    }
   }
 }
 

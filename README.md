@@ -56,22 +56,34 @@ demo/main.stet is a tiny audio guide: build it with `stet build demo/main.stet -
 bench/main.stet packs 100,000 invented captions from 30.1 MB into 17.1 MB, and reads them all back in a shuffled order. On a shared Xeon server, packing takes about 11 ms on four cores or 30 ms on one, and reading takes about 70 ms on one. The file says how to run it, and has some unusual loads too. test/full_size.stet times a collection of that size under scattered numbers, where previewing them all takes about 200 ms.
 
 ## What's proved
-These are proved of the tuned code that runs, with its tables, its four stretches and its parallel parts. The claims are on the public calls in captions.stet, and in proved.stet. src/format.stet says what a pack's bytes mean, src/cut.stet says where a preview ends, and src/walk.stet is the bit-by-bit walk. Unless it names one kind of pack, each holds for both.
+These are proved of the code that runs, for both kinds of pack unless a rule names one. The claims are on the public calls in captions.stet, and in proved.stet. src/format.stet says what a pack's bytes mean, src/cut.stet says where a preview ends, and src/walk.stet is the bit-by-bit walk.
 
+### Packing, and an undamaged pack
 - **Every caption reads back exactly.** What `pack` or `pack_numbered` returns always opens, with the right `count` and `longest`. Each caption then reads by its own number as it was given, in any order, into any buffer that it fits in. Every other number is `no_such_caption`.
-- **A preview is the start of its own caption,** for every exhibit that was packed and a buffer of any size. It has more exactly when some was left out, which is exactly when the caption doesn't fit. The cut is then the longest start that fits, is at most three bytes short, and isn't followed by a byte from 0x80 to 0xBF, or the full buffer if there's no such start. The rest of the buffer is left alone.
-- **A preview agrees with a read** into a buffer of `longest` bytes, on any pack that opens, however damaged. It gives that start of the same text, or fails for the same reason, which is never `buffer_too_small`.
-- **`next` and `previous` never skip an exhibit, or offer a number that's `no_such_caption`,** on any pack that opens, however damaged. Stepping up from -1 visits exactly `count` rising numbers, and stepping down visits the same ones. In a numbered pack, they're all in range.
-- **`pack_numbered` refuses exactly** the collections that have a faulty number or are too large. It reports the lowest faulty number, and calls one with both faults out of range.
+- **A preview is the start of its own caption,** in a buffer of any size, and leaves the rest of the buffer alone. A caption that fits is given whole, with no more. Otherwise there's more, and the preview is the longest start that fits and isn't followed by a byte from 0x80 to 0xBF. If there's no such start within three bytes of the buffer's end, it fills the buffer.
+- **`pack_numbered` refuses only** a number that's out of range or given twice, or captions that are too large, and it always refuses those. It reports the lowest faulty number, and calls one with both faults out of range.
 - **The same pairs give the same bytes** in any order.
-- **Numbers add at most 16 bytes** to the plain list's pack, plus 4 for each exhibit, or 2 if all are below 65,536, or none if there are no gaps.
-- **The code is the best within the limit.** No other lengths of 1 to 15 bits that leave room for all their codes would make the coded text smaller. Of two bytes that are equally common, the lower never has the shorter code.
-- **A read agrees with the bit-by-bit walk** of the canonical code, on any pack that opens, however damaged. It gives the same text, or fails for the same reason. If it succeeds, it leaves the rest of the buffer alone.
-- **A caption that runs past its bounds is refused.** The codes of any text that a read gives are exactly the bits between that caption's bounds, and those are inside the coded text.
-- **Captions keep apart.** Whatever happens to the other captions' coded bits, the pack still opens and this caption reads the same. That doesn't cover damage to the header or the index.
-- **`open` accepts exactly the well-formed packs.** Those have possible sizes in the header, an index of the right size whose first and last positions are the coded text's ends, and lengths that make a complete code, a lone one-bit code or no code at all. Unless `longest` is 0, the index has to give some caption at least that many bits. A numbered pack also has one number for each caption, all rising and in range.
-- **A damaged longest size can't ask for a vast buffer.** If nothing else has changed, the pack is refused, or `longest` is at most 15 times the real size. In any pack, neither `count` nor `longest` can be more than the pack's size in bits.
-- **`read` and `preview` report an unknown number** exactly when it isn't one of the pack's, and then leave the buffer alone. `read` never calls a buffer of `longest` bytes too small.
+- **Numbers add at most 16 bytes,** plus 4 for each exhibit, or 2 if all are below 65,536, or none if there are no gaps. That's compared with a plain pack of the same captions in number order.
+- **The code is the best within the limit.** No other prefix code with words of 1 to 15 bits would make the coded text smaller. Of two bytes that are equally common, the lower never has the shorter code.
+
+### Any pack, however damaged
+These rules are about what a pack's bytes say now, which may not be what was packed. **Nothing proves that damage is noticed.** With no error, it can change a caption's text, renumber an exhibit, or move a caption's bounds so that it takes in another's text.
+
+- **`open` accepts a pack exactly when it passes these checks.** It doesn't check the coded text, or most of the index.
+  - The header's sizes are possible, and the pack is just the size that it should be.
+  - The code lengths make a complete code, a lone one-bit code or no code at all.
+  - The index starts and ends where the coded text does. Unless `longest` is 0, it gives some caption at least that many bits.
+  - A numbered pack has one number for each caption, all rising and in range.
+- **A read agrees with the bit-by-bit walk** of the canonical code. It gives the same text, or fails for the same reason. If it succeeds, it leaves the rest of the buffer alone.
+- **A caption that runs past its bounds is refused.** Any text that a read gives comes from exactly the bits that the index gives that caption, and those are inside the coded text.
+- **A preview agrees with a read** into a buffer of `longest` bytes. It gives the start of the same text, cut as above, or fails for the same reason.
+- **A preview is never `buffer_too_small`,** and nor is a read into `longest` bytes. If damage makes a caption longer than `longest`, or lowers `longest` below an intact caption's size, both refuse that caption as `too_long`.
+- **`read` and `preview` say `no_such_caption`** exactly when the number isn't one of the pack's, and then leave the buffer alone.
+- **`next` and `previous` never skip one of the pack's numbers,** or offer one that's `no_such_caption`. Stepping up from -1 visits exactly `count` rising numbers, and stepping down visits the same ones.
+- **Damage to other captions' coded bits can't change this one.** The pack still opens, and this caption reads and previews the same. That doesn't cover damage to the header, the index or the exhibit numbers.
+- **Damage to `longest` alone can't ask for a vast buffer.** The pack is refused, or `longest` is at most 15 times the real size. Whatever else is damaged, neither `count` nor `longest` can be more than the pack's size in bits.
+
+### Panics, hangs and memory
 - **Nothing panics or hangs.** That holds for `open`, `read`, `preview`, `next` and `previous` on any bytes, for `pack_numbered` on any pairs, and for `pack` on any collection within its limit.
 - **`open`, `read`, `preview`, `next` and `previous` never allocate.** The compiler checks this in the package's own native build. It isn't checked again in your program, or for JavaScript.
 

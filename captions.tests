@@ -602,3 +602,55 @@ test "with any one bit flipped, a preview agrees with a read" {
     }
   }
 }
+
+fn dots(size: Size) -> List<u8> { List.filled(size, u8('.')) }
+
+// The header now says that the longest caption has 2 bytes.
+fn harbor_with_low_longest() -> List<u8> {
+  var packed = harbor_with_cafe()
+  packed[48] ^= 0x08
+  packed
+}
+
+test "a caption that doesn't fit leaves the last one on show" {
+  packed = harbor_with_cafe()
+  reader = open(packed)
+  var line = dots(7)
+  expect reader.read(205, edit line) == 7 and line == "Sextant"
+  expect reader.read(300, edit line) fails :buffer_too_small
+  expect line == "Sextant"
+  expect reader.read(101, edit line) == 4 and line == "Bellant"
+}
+
+test "a buffer is left alone until it has room for the whole caption" {
+  packed = harbor_with_cafe()
+  reader = open(packed)
+  for size in [0, 4, 9] {
+    var line = dots(size)
+    expect reader.read(90_210, edit line) fails :buffer_too_small
+    expect line == dots(size)
+  }
+
+  var line = dots(10)
+  expect reader.read(90_210, edit line) == 10 and line == "Figurehead"
+}
+
+test "a buffer that's one byte short of a million is left alone" {
+  caption = List.filled(1_000_000, u8('a'))
+  packed = pack(["Bell", caption])
+  reader = open(packed)
+  var short = dots(999_999), exact = dots(1_000_000)
+  expect reader.read(1, edit short) fails :buffer_too_small
+  expect short.all(byte => byte == '.')
+  expect reader.read(1, edit exact) == 1_000_000 and exact == caption
+}
+
+test "too small a buffer is left alone in a damaged pack too" {
+  packed = harbor_with_low_longest()
+  reader = open(packed)
+  expect reader.longest == 2
+
+  var line = dots(1)
+  expect reader.read(101, edit line) fails :buffer_too_small
+  expect line == "."
+}

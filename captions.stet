@@ -551,13 +551,13 @@ fn open_numbers(packed: [u8]) -> (Numbering?, Size) fails OpenError {
 }
 
 // Decodes one exhibit's caption into the start of the buffer, and returns its size. The rest of the
-// buffer is left alone, unless the call fails. If there's no such exhibit, all of it is.
+// buffer is left alone. A call that fails leaves all of it alone, unless the caption is damaged.
 pub fn Reader.read(self, number: Int, edit buffer: [u8]) -> Size fails ReadError {
   claim never allocates
   claim never panics
   claim terminates
   claim (fails :no_such_caption) == not numbers_in(@packed).has(number)
-  claim if fails :no_such_caption { buffer == old buffer }
+  claim if (fails :no_such_caption) or (fails :buffer_too_small) { buffer == old buffer }
   claim if buffer.size >= @longest { never (fails :buffer_too_small) }
   claim if succeeds { result <= buffer.size and result <= @longest }
 

@@ -654,3 +654,63 @@ test "too small a buffer is left alone in a damaged pack too" {
   expect reader.read(101, edit line) fails :buffer_too_small
   expect line == "."
 }
+
+// A few captions, from empty to several batches long, in either kind of pack. Up to three bits of
+// the coded text, the index or the longest size are flipped.
+fn drawn_pack(edit rng: random.Rng) -> List<u8> {
+  symbols = [1, 3, 256][rng.below(3)]
+  texts = List.filled_by(rng.between(1, 4), _ => {
+    List.filled_by(rng.below([6, 60, 2000][rng.below(3)]), _ => u8(255 - rng.below(symbols)))
+  })
+
+  var packed = if rng.chance(0.5) {
+    pack(texts.map(text => text[..]))
+  } else {
+    pack_numbered(List.filled_by(texts.size, at => (7 * at, texts[at][..])))
+  }
+
+  plain_at = packed.find_bytes(magic) else panic("every pack holds a plain one")
+  for _ in 0..rng.below(4) {
+    at = if rng.chance(0.2) {
+      plain_at + longest_at + 7
+    } else {
+      rng.between(plain_at + header_size, packed.size - 1)
+    }
+
+    flip(edit packed[at..], rng.below(8))
+  }
+
+  packed
+}
+
+// Checks the failures that mustn't write to the buffer.
+fn expect_refusals_leave_buffer(reader: Reader, number: Int, buffer_size: Size) {
+  var buffer = marked_buffer(buffer_size)
+  _ = reader.read(number, edit buffer) catch error {
+    if error is :no_such_caption | :buffer_too_small { expect buffer == marked_buffer(buffer_size) }
+  }
+}
+
+test "a refusal leaves the buffer alone, with any one bit of the gallery flipped" {
+  packed = harbor_with_cafe()
+  for bit in 0..8 * packed.size {
+    var damaged = copy packed
+    flip(edit damaged, bit)
+    reader = open(damaged) catch _ { continue }
+    for number in visited(reader) {
+      for size in [0, 1, 4, 20] { expect_refusals_leave_buffer(reader, number, size) }
+    }
+  }
+}
+
+test "a refusal leaves the buffer alone, for any captions, damage and buffer" (seed: u32) {
+  var rng = random.new(seed)
+  packed = drawn_pack(edit rng)
+  reader = open(packed) catch _ { return }
+  for number in visited(reader) + [-1] {
+    whole = read_copy(reader, number).size catch _ { reader.longest }
+    for size in [0, 1, rng.below(whole + 1), max(whole - 1, 0), whole, reader.longest + 1] {
+      expect_refusals_leave_buffer(reader, number, size)
+    }
+  }
+}

@@ -20,6 +20,7 @@ These hold for plain and numbered packs alike.
 8. Next and previous never skip an exhibit or offer a number that's "no such caption", even in a damaged pack. Stepping either way visits exactly the count of numbers, in order and in range.
 9. A preview is the start of that exhibit's own caption, and says that there's more exactly when some was left out.
 10. Previews need nothing in a pack. Packs keep the bytes that they had without them, and reading and stepping keep their answers.
+11. A read that's "buffer too small" or "no such caption" leaves the whole buffer as it was, even in a damaged pack.
 
 ## Other rules
 - Code lengths that leave some bit patterns unused count as impossible, since the packer never writes them and so they can only be damage. The exceptions are no symbols at all, and a lone symbol, whose code is the single bit 0.

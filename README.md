@@ -33,7 +33,7 @@ fn main() {
 | `pack(captions)` | Packs a plain list, in which a caption's exhibit number is its position, from 0. For a list of Texts, pass `texts.map(text => text.bytes)`. A large collection is packed on all cores, in runs of at least 256 captions, and to the same bytes as on one. The captions have to come to fewer than 2^52 bytes, and checking that gives your call a warning, which `// allow(slow-guard): why` silences. |
 | `open(packed)` | Returns a `Reader` for either kind of pack, which borrows the bytes. It fails with an `OpenError` if the exhibit numbers, the header, the code lengths or the pack's size is impossible. |
 | `reader.count`, `reader.longest` | How many exhibits there are, and the size of a buffer that holds any of their captions. |
-| `reader.read(number, edit buffer)` | Decodes an exhibit's caption into the buffer, and returns its size. It fails with a `ReadError` for an unknown number, too small a buffer, or a caption that runs past its bounds or has bits that aren't a code. An unknown number leaves the buffer alone, but any other failure may have written to it. |
+| `reader.read(number, edit buffer)` | Decodes an exhibit's caption into the buffer, and returns its size. It fails with a `ReadError` for an unknown number, too small a buffer, or a caption that runs past its bounds or has bits that aren't a code. An unknown number or too small a buffer leaves the whole buffer alone, but a damaged caption may have written to it. |
 | `reader.preview(number, edit buffer)` | Decodes the start of an exhibit's caption into a buffer of any size, even 0, and returns a `Preview` with its `size` and `has_more`. A caption that fits is given whole. Otherwise the cut moves back by up to three bytes, so as not to split a UTF-8 character, or the buffer is filled if that doesn't help. The buffer past `size` is left alone. It fails as `read` does, but never for too small a buffer, and a damaged caption may have written to the buffer. |
 | `reader.next(number)`, `reader.previous(number)` | The nearest exhibit number above or below any number, or none. Exhibits with empty captions count, and there's no wrapping round. |
 

@@ -699,6 +699,7 @@ fn PlainReader.read(self, number: Int, edit buffer: [u8]) -> Size fails ReadErro
   claim never panics
   claim terminates
   claim (fails :no_such_caption) == (number < 0 or number >= @count)
+  claim if fails :buffer_too_small { buffer == old buffer }
   claim if buffer.size >= @longest { never (fails :buffer_too_small) }
   claim if succeeds { result <= buffer.size and result <= @longest }
   claim if succeeds {
@@ -721,21 +722,18 @@ fn PlainReader.read(self, number: Int, edit buffer: [u8]) -> Size fails ReadErro
 
   // The decoder is only given the bytes that this caption has bits in.
   own_bytes = @coded[start / 8..end.ceil_div(8)]
-  skipped = 8 * (start / 8)
+  (from, to) = (start % 8, end - 8 * (start / 8))
   room = min(buffer.size, @longest)
-  proof {
-    walk.same_walk(
-      @tables.lengths,
-      own_bytes,
-      start - skipped,
-      end - skipped,
-      room,
-      @coded,
-      skipped,
-    )
-  }
+  proof walk.same_walk(@tables.lengths, own_bytes, from, to, room, @coded, start - from)
 
-  @tables.decode(own_bytes, start - skipped, end - skipped, edit buffer[..room]) catch error {
+  {
+    // If the caption may not fit, that's found out before anything is written.
+    if room < @longest {
+      _ = @tables.decode_start(own_bytes, from, to, room, edit buffer[..0])
+    }
+
+    @tables.decode(own_bytes, from, to, edit buffer[..room])
+  } catch error {
     fail match error {
       :unknown_code => ReadError.unknown_code
       :cut_short => ReadError.overrun

@@ -655,6 +655,34 @@ test "too small a buffer is left alone in a damaged pack too" {
   expect line == "."
 }
 
+test "a preview that refuses a caption as too long leaves the buffer alone" {
+  packed = harbor_with_low_longest()
+  reader = open(packed)
+  var line = dots(each(4, 20))
+  expect reader.preview(101, edit line) fails :too_long
+  expect line == dots(line.size)
+  expect previewed(reader, 102, line.size) == no_more("")
+}
+
+test "a preview that refuses a caption for its last code leaves the buffer alone" {
+  expect small_pack()[160] == 0x66
+  packed = with_byte(small_pack(), 160, 0x56)
+  reader = open(packed)
+  var line = dots(each(1, 3, 8))
+  expect reader.preview(0, edit line) fails :overrun
+  expect line == dots(line.size)
+
+  line = dots(4)
+  expect reader.preview(2, edit line) == Preview { size: 2, has_more: false } and line == "ca.."
+}
+
+test "a preview leaves the buffer alone if just the last of a million codes is damaged" {
+  packed = with_byte(pack([List.filled(1_000_000, u8('a'))]), 125_155, 0x01)
+  var line = dots(each(32, 1_000_000))
+  expect open(packed).preview(0, edit line) fails :unknown_code
+  expect line.all(byte => byte == '.')
+}
+
 // A few captions, from empty to several batches long, in either kind of pack. Up to three bits of
 // the coded text, the index or the longest size are flipped.
 fn drawn_pack(edit rng: random.Rng) -> List<u8> {

@@ -581,15 +581,14 @@ pub fn Reader.read(self, number: Int, edit buffer: [u8]) -> Size fails ReadError
 pub data Preview { size: Size, has_more: Bool }
 
 // Decodes as much of an exhibit's caption as fits in the buffer without splitting a UTF-8
-// character. The rest of the buffer is left alone, unless the call fails. If there's no such
-// exhibit, all of it is. It goes through the whole caption, so that it refuses a damaged one just
-// as a read does.
+// character. The rest of the buffer is left alone, and all of it is if the call fails. It goes
+// through the whole caption, so that it refuses a damaged one just as a read does.
 pub fn Reader.preview(self, number: Int, edit buffer: [u8]) -> Preview fails ReadError {
   claim never allocates
   claim never panics
   claim terminates
   claim (fails :no_such_caption) == not numbers_in(@packed).has(number)
-  claim if fails :no_such_caption { buffer == old buffer }
+  claim if fails { buffer == old buffer }
   claim never (fails :buffer_too_small)
   claim if succeeds { result.size <= buffer.size }
 

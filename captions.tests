@@ -717,6 +717,9 @@ fn expect_refusals_leave_buffer(reader: Reader, number: Int, buffer_size: Size) 
   _ = reader.read(number, edit buffer) catch error {
     if error is :no_such_caption | :buffer_too_small { expect buffer == marked_buffer(buffer_size) }
   }
+
+  buffer = marked_buffer(buffer_size)
+  _ = reader.preview(number, edit buffer) catch _ { expect buffer == marked_buffer(buffer_size) }
 }
 
 test "a refusal leaves the buffer alone, with any one bit of the gallery flipped" {

@@ -20,7 +20,7 @@ These hold for plain and numbered packs alike.
 8. Next and previous never skip an exhibit or offer a number that's "no such caption", even in a damaged pack. Stepping either way visits exactly the count of numbers, in order and in range.
 9. A preview is the start of that exhibit's own caption, and says that there's more exactly when some was left out.
 10. Previews need nothing in a pack. Packs keep the bytes that they had without them, and reading and stepping keep their answers.
-11. A read that's "buffer too small" or "no such caption" leaves the whole buffer as it was, even in a damaged pack.
+11. A preview that fails, and a read that's "buffer too small" or "no such caption", leave the whole buffer as it was, even in a damaged pack.
 
 ## Other rules
 - Code lengths that leave some bit patterns unused count as impossible, since the packer never writes them and so they can only be damage. The exceptions are no symbols at all, and a lone symbol, whose code is the single bit 0.
@@ -32,4 +32,4 @@ These hold for plain and numbered packs alike.
 - Reading, previewing and stepping don't go through the exhibits one by one.
 - If damage leaves a pack's numbers out of order or out of range, or not one for each caption, the whole pack is refused, even if every caption is intact.
 - A preview gives the whole caption if it fits, even exactly. Otherwise it gives the longest start that fits, is at most three bytes short of the buffer's size, and isn't followed in the caption by a byte from 0x80 to 0xBF. If there's no such start, it fills the buffer.
-- A preview takes a buffer of any size, even 0, and is never "buffer too small". It leaves the buffer alone past the size that it gives, and all of it for "no such caption".
+- A preview takes a buffer of any size, even 0, and is never "buffer too small". It leaves the buffer alone past the size that it gives.

@@ -34,7 +34,7 @@ fn main() {
 | `open(packed)` | Returns a `Reader` for either kind of pack, which borrows the bytes. It fails with an `OpenError` if the exhibit numbers, the header, the code lengths or the pack's size is impossible. |
 | `reader.count`, `reader.longest` | How many exhibits there are, and the size of a buffer that holds any of their captions. |
 | `reader.read(number, edit buffer)` | Decodes an exhibit's caption into the buffer, and returns its size. It fails with a `ReadError` for an unknown number, too small a buffer, or a caption that runs past its bounds or has bits that aren't a code. An unknown number or too small a buffer leaves the whole buffer alone, but a damaged caption may have written to it. |
-| `reader.preview(number, edit buffer)` | Decodes the start of an exhibit's caption into a buffer of any size, even 0, and returns a `Preview` with its `size` and `has_more`. A caption that fits is given whole. Otherwise the cut moves back by up to three bytes, so as not to split a UTF-8 character, or the buffer is filled if that doesn't help. The buffer past `size` is left alone. It fails as `read` does, but never for too small a buffer, and a damaged caption may have written to the buffer. |
+| `reader.preview(number, edit buffer)` | Decodes the start of an exhibit's caption into a buffer of any size, even 0, and returns a `Preview` with its `size` and `has_more`. A caption that fits is given whole. Otherwise the cut moves back by up to three bytes, so as not to split a UTF-8 character, or the buffer is filled if that doesn't help. The buffer past `size` is left alone. It fails as `read` does, but never for too small a buffer, and any failure leaves the whole buffer alone. |
 | `reader.next(number)`, `reader.previous(number)` | The nearest exhibit number above or below any number, or none. Exhibits with empty captions count, and there's no wrapping round. |
 
 There's no checksum, so damage can give wrong text or wrong numbers, and often does so with no error. A guide whose memory can decay should check its whole copy before opening it, for example against a hash that was made when it was packed. A pack that you didn't make can have a `longest` of up to eight times its own size, so check that before you allocate, or read into a fixed buffer.
@@ -49,8 +49,8 @@ demo/main.stet is a tiny audio guide: build it with `stet build demo/main.stet -
 - **The exhibit numbers** are a sorted table in front of the plain list's pack. They add 9 bytes, plus 4 for each exhibit, or 2 if all are below 65,536. Numbers with no gaps add 13 bytes in all. `open` checks the whole table, and a read or a step finds its number by binary search, or by subtraction if there are no gaps.
 - **The packer** counts and encodes two bytes at a time, in parts of about a megabyte. A part's counts say where the next one starts, so each is written straight to its place. It uses about 145 KB of stack on each thread.
 - **The decoder** looks up 10 bits at a time, which gives one or two bytes. Longer codes go through a second table.
-- **A read** decodes four stretches of the caption side by side, in about 3 KB of stack. Three of them guess where a code starts, and a guess is only used if the stretch before it ends exactly there (src/lanes.stet).
-- **A preview** decodes the whole caption, one code at a time, and keeps only what fits. So it refuses a damaged caption even if the damage is past the cut, and its time grows with the caption's size. src/cut.stet chooses the cut.
+- **A read** decodes four stretches of the caption side by side, in about 3 KB of stack. Three of them guess where a code starts, and a guess is only used if the stretch before it ends exactly there (src/lanes.stet). With a buffer of fewer than `longest` bytes, it first goes through the caption one code at a time to see whether it fits, which is slower.
+- **A preview** checks the whole caption, one code at a time, and only then decodes what fits into the buffer. So it refuses a damaged caption even if the damage is past the cut, and its time grows with the caption's size. src/cut.stet chooses the cut.
 
 ## Speed
 bench/main.stet packs 100,000 invented captions from 30.1 MB into 17.1 MB, and reads them all back in a shuffled order. On a shared Xeon server, packing takes about 11 ms on four cores or 30 ms on one, and reading takes about 70 ms on one. The file says how to run it, and has some unusual loads too. test/full_size.stet times a collection of that size under scattered numbers, where previewing them all takes about 200 ms.

@@ -727,10 +727,7 @@ fn PlainReader.read(self, number: Int, edit buffer: [u8]) -> Size fails ReadErro
 
   {
     // If the caption may not fit, that's found out before anything is written.
-    if room < @longest {
-      _ = @tables.decode_start(own_bytes, from, to, room, edit buffer[..0])
-    }
-
+    if room < @longest { _ = @tables.measure(own_bytes, from, to, room) }
     @tables.decode(own_bytes, from, to, edit buffer[..room])
   } catch error {
     fail match error {
@@ -745,6 +742,7 @@ fn PlainReader.preview(self, number: Int, edit buffer: [u8]) -> Preview fails Re
   claim never panics
   claim terminates
   claim (fails :no_such_caption) == (number < 0 or number >= @count)
+  claim if fails { buffer == old buffer }
   claim never (fails :buffer_too_small)
   claim if fails error {
     caption_at(@packed, number, @longest) fails reason and reason == error

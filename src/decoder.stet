@@ -497,9 +497,50 @@ fn Decoder.decode_plainly(
   Progress { at, written }
 }
 
+// Returns how many bytes the bits from start up to end spell, which may be up to `max_size`. It
+// fails just as a decoding with that much room would, but has no output to spoil.
+pub fn Decoder.measure(self, bytes: [u8], start: Int, end: Int, max_size: Size) -> Size
+    fails DecodeError {
+  require 0 <= start <= end <= 8 * bytes.size
+  claim never panics
+  claim terminates
+
+  spec walked = walk.walk(@lengths, bytes, start, end, max_size)
+  claim if fails error { walked.error == error }
+  claim if succeeds { walked.error is none and result == walked.text.size }
+
+  var at = start, size = 0
+  var window = u64(0), loaded_to = at
+  spec var text: [u8] = []
+  while at < end {
+    // The window has the bits from here up to where it was loaded.
+    invariant at == loaded_to or (loaded_to - at <= 57 and shows(window, bytes, at, loaded_to - at))
+
+    // The text is what the bits so far spell.
+    invariant advances(@lengths, bytes, start, [], at, text) and at <= end
+    invariant size == text.size and size <= max_size
+    decreases max_size - size
+
+    if loaded_to - at < max_length { (window, loaded_to) = (bits.peek(bytes, at), at + 57) }
+    spec shown = loaded_to - at
+    proof takes_step(@lengths, window, bytes, shown, start, [], at, text, end, max_size)
+    symbol = @symbol_at(window) else fail :unknown_code
+    proof bits.shifted_shows(window, bytes, at, shown, @lengths[symbol], shown - @lengths[symbol])
+    at += @lengths[symbol]
+    window = window <<% @lengths[symbol]
+    if at > end { fail :cut_short }
+    if size == max_size { fail :output_full }
+    size += 1
+    spec text = text + [symbol]
+  }
+
+  proof walk_follows(@lengths, bytes, start, [], end, text, end, max_size)
+  size
+}
+
 // Decodes the bits from start up to end, which may spell up to `max_size` bytes, but only keeps the
 // bytes that fit in the output. Returns how many it kept, and the first that it didn't. The rest of
-// the output is left alone.
+// the output is left alone, and all of it is if the call fails.
 pub fn Decoder.decode_start(
   self,
   bytes: [u8],
@@ -514,7 +555,7 @@ pub fn Decoder.decode_start(
 
   // It keeps the start of the text that a walk finds, or fails for the same reason.
   spec walked = walk.walk(@lengths, bytes, start, end, max_size)
-  claim if fails error { walked.error == error }
+  claim if fails error { walked.error == error and output == old output }
   claim if succeeds {
     walked.error is none and result.0 == min(walked.text.size, output.size)
   }
@@ -522,36 +563,26 @@ pub fn Decoder.decode_start(
   claim if succeeds { output == walked.text[..result.0] + (old output)[result.0..] }
   claim if succeeds { result.1 == walked.text.get(output.size) }
 
-  var at = start, size = 0, first_left_out: u8? = none
-  var window = u64(0), loaded_to = at
-  spec var text: [u8] = []
-  while at < end {
-    // The window has the bits from here up to where it was loaded.
-    invariant at == loaded_to or (loaded_to - at <= 57 and shows(window, bytes, at, loaded_to - at))
+  // Nothing is written until all of the bits are known to be sound.
+  size = @measure(bytes, start, end, max_size)
 
-    // The text is what the bits so far spell, and the output has as much of it as fits.
-    invariant advances(@lengths, bytes, start, [], at, text) and at <= end
-    invariant size == text.size and size <= max_size and first_left_out == text.get(output.size)
-    invariant every i in 0..output.size { output[i] == (text.get(i) else (old output)[i]) }
-    decreases max_size - size
+  var at = start
+  for kept in 0..size {
+    // The bits from here on spell the rest of the text, and the output has the part before it.
+    spec rest = walk.walk(@lengths, bytes, at, end, max_size - kept)
 
-    if loaded_to - at < max_length { (window, loaded_to) = (bits.peek(bytes, at), at + 57) }
-    spec shown = loaded_to - at
-    proof takes_step(@lengths, window, bytes, shown, start, [], at, text, end, max_size)
-    symbol = @symbol_at(window) else fail :unknown_code
-    proof bits.shifted_shows(window, bytes, at, shown, @lengths[symbol], shown - @lengths[symbol])
+    invariant start <= at <= end and rest.error is none and rest.text == walked.text[kept..]
+    invariant kept <= output.size and output == walked.text[..kept] + (old output)[kept..]
+
+    proof next_code(@lengths, bits.peek(bytes, at), bytes, at, 57)
+    proof walk.first_step(@lengths, bytes, at, end, max_size - kept)
+    symbol = @symbol_at(bits.peek(bytes, at)) else panic("the bits that were measured are codes")
+    if kept == output.size { return (kept, symbol) }
+    output[kept] = symbol
     at += @lengths[symbol]
-    window = window <<% @lengths[symbol]
-    if at > end { fail :cut_short }
-    if size == max_size { fail :output_full }
-    if size < output.size { output[size] = symbol }
-    if size == output.size { first_left_out = symbol }
-    size += 1
-    spec text = text + [symbol]
   }
 
-  proof walk_follows(@lengths, bytes, start, [], end, text, end, max_size)
-  (min(size, output.size), first_left_out)
+  (size, none)
 }
 
 // Returns the symbol whose code is at the top of the window.

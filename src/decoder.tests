@@ -302,11 +302,12 @@ test "the start that's kept is the walk's, for any bits" (
     walked = by_walking(lengths, bytes, start, end, max_size)
     var output = List.filled(room, blank)
     (size, next) = decoder.decode_start(bytes, start, end, max_size, edit output) catch error {
-      expect walked.error == error
+      expect walked.error == error and output == List.filled(room, blank)
       continue
     }
 
     text = walked.output[..try walked.size]
+    expect decoder.measure(bytes, start, end, max_size) == text.size
     expect size == min(room, text.size) and next == text.get(room)
     expect output == text[..size] + List.filled(room - size, blank)
   }

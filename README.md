@@ -59,7 +59,7 @@ bench/main.stet packs 100,000 invented captions from 30.1 MB into 17.1 MB, and r
 These are proved of the code that runs, for both kinds of pack unless a rule names one. The claims are on the public calls in captions.stet, and in proved.stet. src/format.stet says what a pack's bytes mean, src/cut.stet says where a preview ends, and src/walk.stet is the bit-by-bit walk.
 
 ### Packing, and an undamaged pack
-- **Every caption reads back exactly.** What `pack` or `pack_numbered` returns always opens, with the right `count` and `longest`. Each caption then reads by its own number as it was given, in any order, into any buffer that it fits in. Every other number is `no_such_caption`.
+- **Every caption reads back exactly.** What `pack` or `pack_numbered` returns always opens, with the right `count` and `longest`. Each caption then reads by its own number as it was given, in any order, into any buffer that it fits in. A smaller buffer is `buffer_too_small`, and is left as it was. Every other number is `no_such_caption`.
 - **A preview is the start of its own caption,** in a buffer of any size, and leaves the rest of the buffer alone. A caption that fits is given whole, with no more. Otherwise there's more, and the preview is the longest start that fits and isn't followed by a byte from 0x80 to 0xBF. If there's no such start within three bytes of the buffer's end, it fills the buffer.
 - **`pack_numbered` refuses only** a number that's out of range or given twice, or captions that are too large, and it always refuses those. It reports the lowest faulty number, and calls one with both faults out of range.
 - **The same pairs give the same bytes** in any order.
@@ -78,7 +78,8 @@ These rules are about what a pack's bytes say now, which may not be what was pac
 - **A caption that runs past its bounds is refused.** Any text that a read gives comes from exactly the bits that the index gives that caption, and those are inside the coded text.
 - **A preview agrees with a read** into a buffer of `longest` bytes. It gives the start of the same text, cut as above, or fails for the same reason.
 - **A preview is never `buffer_too_small`,** and nor is a read into `longest` bytes. If damage makes a caption longer than `longest`, or lowers `longest` below an intact caption's size, both refuse that caption as `too_long`.
-- **`read` and `preview` say `no_such_caption`** exactly when the number isn't one of the pack's, and then leave the buffer alone.
+- **`read` and `preview` say `no_such_caption`** exactly when the number isn't one of the pack's.
+- **A preview that fails leaves the whole buffer as it was,** and so does a read that's `no_such_caption` or `buffer_too_small`.
 - **`next` and `previous` never skip one of the pack's numbers,** or offer one that's `no_such_caption`. Stepping up from -1 visits exactly `count` rising numbers, and stepping down visits the same ones.
 - **Damage to other captions' coded bits can't change this one.** The pack still opens, and this caption reads and previews the same. That doesn't cover damage to the header, the index or the exhibit numbers.
 - **Damage to `longest` alone can't ask for a vast buffer.** The pack is refused, or `longest` is at most 15 times the real size. Whatever else is damaged, neither `count` nor `longest` can be more than the pack's size in bits.

@@ -88,6 +88,49 @@ pub fn reads_no_other(exhibits: [Exhibit], number: Int, edit buffer: [u8]) -> Bo
   false
 }
 
+// A caption that doesn't fit is "buffer too small", and leaves the buffer alone. It's never taken
+// for damage, which may write to the buffer.
+pub fn refuses_long_caption(collection: [[u8]], number: Size, edit buffer: [u8]) -> Bool {
+  require collection.sum(caption => caption.size) < size_limit
+  require number < collection.size, collection[number].size > buffer.size
+  claim succeeds and result and buffer == old buffer
+
+  spec whole = collection[number]
+  packed = captions.pack(collection)
+  proof reads_by_position(packed, number, whole.size, whole)
+  refuse_known(packed, number, edit buffer, proof_only(collection[number]))
+}
+
+pub fn refuses_long_exhibit(exhibits: [Exhibit], which: Size, edit buffer: [u8]) -> Bool {
+  proved require can_be_packed(exhibits)
+  require which < exhibits.size, exhibits[which].1.size > buffer.size
+  claim succeeds and result and buffer == old buffer
+
+  (number, caption) = exhibits[which]
+  packed = captions.pack_numbered(exhibits)
+  refuse_known(packed, number, edit buffer, proof_only(caption))
+}
+
+// Opens a pack, and says whether a caption that it's known to have was refused as too large.
+fn refuse_known(packed: [u8], number: Int, edit buffer: [u8], caption: ProofOnly<[u8]>) -> Bool {
+  proved require is_pack(packed), caption.size > buffer.size
+  proved require caption_in(packed, number, caption.size) returns text and text == caption
+  claim succeeds and result and buffer == old buffer
+
+  proof {
+    plain = plain_in(packed)
+    if numbers_in(packed).find(number) is some(at) {
+      (start, end) = (boundary_in(plain, at), boundary_in(plain, at + 1))
+      room = min(caption.size, captions.longest_in(plain))
+      walk.runs_out(lengths_in(plain), coded_in(plain), start, end, room, buffer.size)
+    }
+  }
+
+  reader = captions.open(packed)
+  _ = reader.read(number, edit buffer) catch error { return error is :buffer_too_small }
+  false
+}
+
 // A preview is the start of the caption that was packed, in a buffer of any size. It says that
 // there's more exactly when some was left out, which is only when the caption doesn't fit.
 pub fn previews_caption(collection: [[u8]], number: Size, edit buffer: [u8]) -> Preview {

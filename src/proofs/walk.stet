@@ -137,6 +137,22 @@ pub proof fn walks_whole(
   walks_past(lengths, bytes, start, end, end, room, text)
 }
 
+// With too little room for the text that a walk finds, it stops for that reason and no other.
+pub proof fn runs_out(lengths: Lengths, bytes: [u8], at: Int, end: Int, room: Int, less: Int) {
+  walked = walk(lengths, bytes, at, end, room)
+
+  require is_possible(lengths), walked.error is none, 0 <= less < walked.text.size
+  decreases less
+
+  claim less < room and walk(lengths, bytes, at, end, less).error == :output_full
+
+  first_step(lengths, bytes, at, end, room)
+  first_step(lengths, bytes, at, end, less)
+  if less > 0 and owner(lengths, number_at(bytes, at, 15)) is some(symbol) {
+    runs_out(lengths, bytes, at + lengths[symbol], end, room - 1, less - 1)
+  }
+}
+
 // A walk that reaches the end has found the text that the bits spell.
 pub proof fn finds_spelled(lengths: Lengths, bytes: [u8], at: Int, end: Int, room: Int) {
   require is_possible(lengths)

@@ -53,7 +53,7 @@ demo/main.stet is a tiny audio guide: build it with `stet build demo/main.stet -
 - **A preview** checks the whole caption, one code at a time, and only then decodes what fits into the buffer. So it refuses a damaged caption even if the damage is past the cut, and its time grows with the caption's size. src/cut.stet chooses the cut.
 
 ## Speed
-bench/main.stet packs 100,000 invented captions from 30.1 MB into 17.1 MB, and reads them all back in a shuffled order. On a shared Xeon server, packing takes about 11 ms on four cores or 30 ms on one, and reading takes about 70 ms on one. The file says how to run it, and has some unusual loads too. test/full_size.stet times a collection of that size under scattered numbers, where previewing them all takes about 200 ms.
+bench/main.stet packs 100,000 invented captions from 30.1 MB into 17.1 MB, and reads them all back in a shuffled order. On a shared Xeon server, packing takes about 11 ms on four cores or 30 ms on one, and reading takes about 70 ms on one. The file says how to run it, and has some unusual loads too. test/full_size.stet times a collection of that size under scattered numbers, where previewing them all into 32 bytes takes about 250 ms. Reading each into a buffer of just its own size takes about as long, and previewing each in full takes about 500 ms.
 
 ## What's proved
 These are proved of the code that runs, for both kinds of pack unless a rule names one. The claims are on the public calls in captions.stet, and in proved.stet. src/format.stet says what a pack's bytes mean, src/cut.stet says where a preview ends, and src/walk.stet is the bit-by-bit walk.
@@ -98,7 +98,7 @@ The proofs take it that memory and stack don't run out, that Stet's standard lib
 - A pack has the same bytes as a plain packer's, however it's divided into parts. A small one is worked by hand, and four full-size ones are those that the first version wrote.
 - A preview of UTF-8 is itself UTF-8, with every character that fits. The rule for the cut is proved in terms of bytes.
 - The tables fit in 5 KiB, and the index takes about two bytes for a caption of ordinary size.
-- Packing and reading back 100,000 captions takes under three seconds, as a plain list or under scattered numbers (test/full_size.stet). So does packing, stepping and previewing. Those times are the only check that reading, previewing and stepping don't go through the exhibits one by one.
+- Packing and reading back 100,000 captions takes under three seconds, as a plain list or under scattered numbers (test/full_size.stet). So does packing, stepping and previewing, and so does a round of reads or previews into buffers that each caption only just fits in, or of reads into ones that are a byte short. Those times are the only check that reading, previewing and stepping don't go through the exhibits one by one.
 - A new program can add the package with no warning of a panic or a hang, and release the example above with no warning to silence. That's slow/importer.sh, which takes minutes and isn't run by `stet test`. Run it after you change a proof, since an importer's proofs can fail where the package's own pass.
 
 The amounts of stack and the times given above aren't checked by anything.

@@ -1,7 +1,8 @@
 // Packs 100,000 captions of about 300 bytes each, reads them all back in a shuffled order, and
 // prints how long that took. It fails if any caption differs, if that took too long, or if a pack
 // isn't the one that the first version of this package wrote. It also packs them under scattered
-// exhibit numbers, and steps through those to read or preview each.
+// exhibit numbers, and steps through those to read or preview each. Last, it tries buffers that
+// each caption only just fits in, or just doesn't.
 
 import captions
 import codec
@@ -145,6 +146,56 @@ fn measure_previews(collection: [List<u8>]) {
   }
 }
 
+fn is_too_small(reader: captions.Reader, number: Int, edit buffer: [u8]) -> Bool {
+  _ = reader.read(number, edit buffer) catch error { return error is :buffer_too_small }
+  false
+}
+
+// These are the slowest buffers, since a caption is gone through to its end before it's written.
+fn measure_tight_buffers(name: Str, collection: [List<u8>]) {
+  packed = captions.pack(collection.map(caption => caption[..]))
+  reader = captions.open(packed)
+  dots = List.filled(reader.longest, u8('.'))
+  var buffer = copy dots
+
+  start = Clock.monotonic()
+  for number, caption in collection {
+    if caption.is_empty() { continue }
+    is_refused = is_too_small(reader, number, edit buffer[..caption.size - 1])
+    if not is_refused or buffer[..caption.size] != dots[..caption.size] {
+      fail Failure { problem: "{name}: caption {number} wasn't refused cleanly" }
+    }
+  }
+
+  refused_at = Clock.monotonic()
+  for number, caption in collection {
+    size = reader.read(number, edit buffer[..caption.size])
+    if buffer[..size] != caption {
+      fail Failure { problem: "{name}: caption {number} didn't read back" }
+    }
+
+    buffer[..size].fill('.')
+  }
+
+  read_at = Clock.monotonic()
+  for number, caption in collection {
+    preview = reader.preview(number, edit buffer[..caption.size])
+    if buffer[..preview.size] != caption or preview.has_more {
+      fail Failure { problem: "{name}: caption {number} has the wrong preview" }
+    }
+  }
+
+  (refusing, reading, showing) =
+    (refused_at - start, read_at - refused_at, Clock.monotonic() - read_at)
+  Console.print("{name}, in tight buffers:")
+  Console.print(
+    "  refused in {refusing.ms()} ms, read in {reading.ms()} ms, shown in {showing.ms()} ms"
+  )
+  if max(refusing, max(reading, showing)) > time_limit {
+    fail Failure { problem: "{name}: tight buffers took more than {time_limit}" }
+  }
+}
+
 fn main() {
   var rng = random.new(1)
   words = vocabulary.words().list()
@@ -154,5 +205,9 @@ fn main() {
   measure_previews(ascii_captions(prose))
   measure("random bytes", "31f393dd303ab55b", List.filled_by(caption_count, _ => rng.bytes(300)))
   measure("one symbol", "4b3ffac399c09150", List.filled(caption_count, List.filled(300, u8('a'))))
-  measure("one huge caption", "709c627fb87e6bb1", [rng.bytes(300 * caption_count)])
+
+  huge = [rng.bytes(300 * caption_count)]
+  measure("one huge caption", "709c627fb87e6bb1", huge)
+  measure_tight_buffers("prose", prose)
+  measure_tight_buffers("one huge caption", huge)
 }

@@ -1,12 +1,16 @@
 # Notes
 
 ## Open questions
-- Should a preview refuse a caption whose damage is past the part that it shows? The ticket doesn't say, so rule 4 stands and it does. For that it decodes the whole caption, and its time grows with the caption's size and not the buffer's. Stopping at the cut would be quicker, but a menu could then show a line for a caption that can't be read.
+None.
 
-The owner has settled these three:
+The owner has settled these:
 - Exhibits can have the museum's own numbers, from 0 to 999,999,999. In a plain list they're the positions, from 0, with no upper limit.
 - "A few kilobytes" is 5 KiB. The guide's memory matters more than the speed of a read.
 - There's no checksum, so damage can give wrong text or wrong numbers. A guide whose memory can decay has to check its whole copy before opening it.
+- A preview refuses a caption that's damaged past the cut, though that takes longer.
+- The cut only keeps UTF-8 characters whole, so it can part a letter from a combining accent, or the two halves of a flag.
+- A read that refuses a damaged caption may write to the buffer, so that a read into at least the longest size isn't slowed.
+- The index stays as it is, though one very long caption widens every caption's entry.
 
 ## Rules that must always hold
 These hold for plain and numbered packs alike.

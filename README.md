@@ -37,6 +37,10 @@ fn main() {
 | `reader.preview(number, edit buffer)` | Decodes the start of an exhibit's caption into a buffer of any size, even 0, and returns a `Preview` with its `size` and `has_more`. A caption that fits is given whole. Otherwise the cut moves back by up to three bytes, so as not to split a UTF-8 character, or the buffer is filled if that doesn't help. The buffer past `size` is left alone. It fails as `read` does, but never for too small a buffer, and any failure leaves the whole buffer alone. |
 | `reader.next(number)`, `reader.previous(number)` | The nearest exhibit number above or below any number, or none. Exhibits with empty captions count, and there's no wrapping round. |
 
+A guide can decode straight into the line that's on show. **The one failure that can write to the buffer is a read that refuses a damaged caption,** since preventing that would slow every read. Redraw the line after one.
+
+A preview keeps each UTF-8 character whole, but what a visitor sees as one sign can be several of those. So the cut can part a letter from its combining accent, or the two halves of a flag.
+
 There's no checksum, so damage can give wrong text or wrong numbers, and often does so with no error. A guide whose memory can decay should check its whole copy before opening it, for example against a hash that was made when it was packed. A pack that you didn't make can have a `longest` of up to eight times its own size, so check that before you allocate, or read into a fixed buffer.
 
 demo/main.stet is a tiny audio guide: build it with `stet build demo/main.stet -o tmp/demo`, and run `tmp/demo`.

@@ -518,6 +518,8 @@ pub fn Decoder.measure(self, bytes: [u8], start: Int, end: Int, max_size: Size) 
 
     // The text is what the bits so far spell.
     invariant advances(@lengths, bytes, start, [], at, text) and at <= end
+
+    // Only its size is kept.
     invariant size == text.size and size <= max_size
     decreases max_size - size
 

@@ -147,7 +147,6 @@ pub proof fn runs_out(lengths: Lengths, bytes: [u8], at: Int, end: Int, room: In
   claim less < room and walk(lengths, bytes, at, end, less).error == :output_full
 
   first_step(lengths, bytes, at, end, room)
-  first_step(lengths, bytes, at, end, less)
   if less > 0 and owner(lengths, number_at(bytes, at, 15)) is some(symbol) {
     runs_out(lengths, bytes, at + lengths[symbol], end, room - 1, less - 1)
   }

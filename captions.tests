@@ -62,6 +62,7 @@ test "the format, worked by hand" {
   coded: [u8] = [0b0_10_0_11_11, 0b0_0000000]
   boundaries: [u8] = [4, 0x00, 0x66, 0x90]
   expect small_pack() == concat(["PCC1", sizes, lengths, coded, boundaries])
+  expect small_pack()[small_ends_at] == 0x66
 }
 
 test "every caption reads back, in any order" (captions: List<List<u8>>) {
@@ -119,9 +120,9 @@ test "a number that has no caption is refused" {
 test "a buffer only has to hold the caption that's asked for, and the rest of it is left alone" {
   packed = small_pack()
   reader = open(packed)
-  var buffer = copy "......".bytes
+  var buffer = marked_buffer(6)
   expect reader.read(2, edit buffer) == 2
-  expect buffer == "ca...."
+  expect buffer[..2] == "ca" and is_unwritten(buffer, from: 2)
   expect reader.read(1, edit buffer[..0]) == 0
   expect reader.read(2, edit buffer[..2]) == 2
   expect reader.read(0, edit buffer[..3]) fails :buffer_too_small
@@ -138,9 +139,21 @@ test "a plain list's exhibits are its positions" {
   expect reader.previous(100) == 2 and reader.previous(0) is none
 }
 
-// Where small_pack has its parts.
+// Where any plain pack has its coded text.
 const coded_at = header_size
-const small_index_at = header_size + 2
+
+// Where small_pack has its index, and the byte of that which has the ends of captions 0 and 1.
+const small_index_at = coded_at + 2
+const small_ends_at = small_index_at + 2
+
+// A numbered pack's numbers come after its magic word, their count and their width.
+const numbers_at = 4 + 4 + 1
+
+// The gallery has five numbers of four bytes, and then its plain pack.
+const gallery_plain_at = numbers_at + 5 * 4
+
+// The header's sizes take eight bytes each, with the lowest last.
+const longest_low_byte_at = longest_at + 7
 
 fn with_byte(take packed: List<u8>, at: Int, byte: u8) -> List<u8> {
   packed[at] = byte
@@ -152,13 +165,19 @@ fn with_number(take packed: List<u8>, at: Int, number: u64) -> List<u8> {
   packed
 }
 
-test "a pack that's cut short anywhere, or has more after it, is refused" {
-  packed = small_pack()
-  for size in 0..4 { expect open(packed[..size]) fails :not_a_pack }
-  for size in 4..=small_index_at { expect open(packed[..size]) fails :truncated }
-  for size in small_index_at + 1..packed.size { expect open(packed[..size]) fails :bad_index }
-  expect open(packed + [0]) fails :bad_index
+fn with_flipped(take packed: List<u8>, at: Int, mask: u8) -> List<u8> {
+  packed[at] ^= mask
+  packed
 }
+
+// Caption 0 now ends at bit 5, in the middle of its last code.
+fn small_pack_with_overrun() -> List<u8> { with_byte(small_pack(), small_ends_at, 0x56) }
+
+// Caption 0 now ends at bit 10, in the padding, and caption 1 ends before it starts.
+fn small_pack_with_bad_bounds() -> List<u8> { with_byte(small_pack(), small_ends_at, 0xa6) }
+
+// Caption 0 now spells "aaaaaa", which is longer than the header allows.
+fn small_pack_with_long_caption() -> List<u8> { with_byte(small_pack(), coded_at, 0) }
 
 test "an impossible header is refused" {
   expect open(with_byte(small_pack(), 3, '2')) fails :not_a_pack
@@ -208,20 +227,15 @@ test "an index that doesn't span the coded text is refused" {
 }
 
 test "a caption that runs past its bounds is refused" {
-  // The first caption now ends in the middle of its last code.
-  cut = with_byte(small_pack(), small_index_at + 2, 0x56)
-  expect read_copy(open(cut), 0) fails :overrun
-  expect read_copy(open(cut), 2) == "ca"
-
-  // It now ends in the padding after the coded text, and the second ends before it starts.
-  beyond = with_byte(small_pack(), small_index_at + 2, 0xa6)
-  expect read_copy(open(beyond), each(0, 1)) fails :out_of_bounds
-  expect read_copy(open(beyond), 2) == "ca"
+  expect read_copy(open(small_pack_with_overrun()), 0) fails :overrun
+  expect read_copy(open(small_pack_with_overrun()), 2) == "ca"
+  expect read_copy(open(small_pack_with_bad_bounds()), each(0, 1)) fails :out_of_bounds
+  expect read_copy(open(small_pack_with_bad_bounds()), 2) == "ca"
 }
 
 test "a caption that's longer than the header says is refused, even if the buffer has room" {
-  packed = with_byte(small_pack(), coded_at, 0)
-  var buffer = List.filled(each(4, 100), u8(0))
+  packed = small_pack_with_long_caption()
+  var buffer = marked_buffer(each(4, 100))
   expect open(packed).read(0, edit buffer) fails :too_long
 }
 
@@ -252,6 +266,19 @@ test "a caption reads back and previews whatever happens to the others' bits" (
 
 fn flip(edit bytes: [u8], bit: Int) { bytes[bit / 8] ^= u8(0x80) >> (bit % 8) }
 
+// Flips each bit of a pack in turn, and returns the copies that still open.
+fn openable_flips(packed: [u8]) -> List<List<u8>> {
+  var openable = List<List<u8>>()
+  for bit in 0..8 * packed.size {
+    var damaged = copy packed
+    flip(edit damaged, bit)
+    _ = open(damaged) catch _ { continue }
+    openable.push(damaged)
+  }
+
+  openable
+}
+
 test "one flipped bit in the coded text spoils just the caption that it's in" {
   captions: List<[u8]> = ["Bronze mirror, cast about 300 BC and found in a well.", "", "Jade disc"]
   packed = pack(captions)
@@ -269,30 +296,32 @@ test "one flipped bit in the coded text spoils just the caption that it's in" {
   }
 }
 
-fn harbor() -> List<Exhibit> {
-  [(205, "Sextant"), (101, "Bell"), (90_210, "Figurehead"), (102, "")]
+fn gallery() -> List<Exhibit> {
+  [(205, "Sextant"), (101, "Bell"), (90_210, "Figurehead"), (102, ""), (300, "Café 1900")]
 }
 
-test "each exhibit reads by its number" {
-  packed = pack_numbered(harbor())
-  reader = open(packed)
-  expect reader.count == 4 and reader.longest == 10
-  for (number, caption) in harbor() { expect read_copy(reader, number) == caption }
+fn gallery_pack() -> List<u8> { pack_numbered(gallery()) }
 
-  var small = [u8(0); 3]
+test "each exhibit reads by its number" {
+  packed = gallery_pack()
+  reader = open(packed)
+  expect reader.count == 5 and reader.longest == 10
+  for (number, caption) in gallery() { expect read_copy(reader, number) == caption }
+
+  var small = marked_buffer(3)
   expect reader.read(101, edit small) fails :buffer_too_small
 }
 
 test "any other number has no caption, whatever the buffer's size, and leaves the buffer alone" {
-  packed = pack_numbered(harbor())
+  packed = gallery_pack()
   number = each(-1, 0, 3, 103, 90_211, (1 << 32) + 101, Int.min_value(), Int.max_value())
-  var buffer = List.filled(each(0, 3, 10), u8('.'))
+  var buffer = marked_buffer(each(0, 3, 10))
   expect open(packed).read(number, edit buffer) fails :no_such_caption
-  expect buffer.all(byte => byte == '.')
+  expect is_unwritten(buffer)
 }
 
 test "next and previous give the nearest exhibit, and don't wrap round" {
-  packed = pack_numbered(harbor())
+  packed = gallery_pack()
   reader = open(packed)
   expect reader.next(-5) == 101 and reader.next(101) == 102 and reader.next(102) == 205
   expect reader.next(150) == 205 and reader.next(90_210) is none
@@ -300,14 +329,14 @@ test "next and previous give the nearest exhibit, and don't wrap round" {
   expect reader.previous(150) == 102 and reader.previous(101) is none
 }
 
-test "the numbered format, worked by hand, from each of the 24 orders" {
-  var exhibits = harbor()
-  for at in 1..4 { exhibits.swap(at, each(0..=at)) }
+test "the numbered format, worked by hand, from each of the 120 orders" {
+  var exhibits = gallery()
+  for at in 1..5 { exhibits.swap(at, each(0..=at)) }
 
-  numbers: [u8] = [0, 0, 0, 101, 0, 0, 0, 102, 0, 0, 0, 205, 0, 0x01, 0x60, 0x62]
-  plain = plain_pack(["Bell", "", "Sextant", "Figurehead"])
+  numbers: [u8] = [0, 0, 0, 101, 0, 0, 0, 102, 0, 0, 0, 205, 0, 0, 0x01, 0x2c, 0, 0x01, 0x60, 0x62]
+  plain = plain_pack(["Bell", "", "Sextant", "Café 1900", "Figurehead"])
   packed = pack_numbered(exhibits)
-  expect packed == concat(["PCN1", [0, 0, 0, 4, 4], numbers, plain])
+  expect packed == concat(["PCN1", [0, 0, 0, 5, 4], numbers, plain])
   expect packed.size <= plain.size + 32
 }
 
@@ -344,17 +373,31 @@ test "no exhibits at all" {
   expect reader.next(-1) is none and reader.previous(1) is none
 }
 
-test "numbers add few bytes to a pack, and none to the decoding tables" {
+// Packs captions under numbers that are evenly spaced.
+fn pack_spaced(captions: [List<u8>], first: Int, gap: Int) -> List<u8> {
+  pack_numbered(List.filled_by(captions.size, at => (first + gap * at, captions[at][..])))
+}
+
+fn noisy_captions(count: Size) -> List<List<u8>> {
+  var rng = random.new(1)
+  List.filled_by(count, _ => rng.bytes(rng.below(300)))
+}
+
+test "numbers add few bytes to a pack" {
   (first, gap, allowed) =
     each((5000, 1, 16), (999_999_600, 1, 16), (0, 163, 816), (0, 2_500_000, 1616))
-  var rng = random.new(1)
-  captions = List.filled_by(400, _ => rng.bytes(rng.below(300)))
-  packed = pack_numbered(List.filled_by(400, at => (first + gap * at, captions[at][..])))
+  captions = noisy_captions(400)
+  packed = pack_spaced(captions, first, gap)
   expect packed.size <= pack(captions.map(caption => caption[..])).size + allowed
 
   reader = open(packed)
   for at, caption in captions { expect read_copy(reader, first + gap * at) == caption }
-  expect memory_size(reader.plain.tables) is some(size) and size <= 5120
+}
+
+test "a reader's tables fit in 5 KiB, whatever the exhibit numbers" {
+  (first, gap) = each((5000, 1), (999_999_600, 1), (0, 163), (0, 2_500_000))
+  packed = pack_spaced(noisy_captions(400), first, gap)
+  expect memory_size(open(packed).plain.tables) is some(size) and size <= 5 * 1024
 }
 
 test "any exhibits are refused for their lowest fault, or read back in order" (seed: u32) {
@@ -411,17 +454,18 @@ fn visited(reader: Reader) -> List<Int> {
 
   expect reader.previous(at) is none
 
-  for near in numbers + [0, 101, 205, 90_210] {
+  for near in numbers + [0, 101, 205, 300, 90_210] {
     for number in near - 1..=near + 1 { expect is_exhibit(reader, number) == numbers.has(number) }
   }
 
   numbers
 }
 
-// The numbers take 4 bytes each, or 2, or have no gaps, or there are none.
-fn numbered_packs() -> List<List<u8>> {
+// A plain pack, and then packs whose numbers take 4 bytes each, or 2, or have no gaps, or are none.
+fn sample_packs() -> List<List<u8>> {
   [
-    pack_numbered(harbor()),
+    small_pack(),
+    gallery_pack(),
     pack_numbers([101, 102, 205]),
     pack_numbers([101, 205]),
     pack_numbers([999_999_998, 999_999_999]),
@@ -429,10 +473,10 @@ fn numbered_packs() -> List<List<u8>> {
   ]
 }
 
-test "a numbered pack that's cut short anywhere, or has more after it, is refused" {
-  for packed in numbered_packs() {
+test "a pack that's cut short anywhere, or has more after it, is refused" {
+  for packed in sample_packs() {
     for size in 0..4 { expect open(packed[..size]) fails :not_a_pack }
-    index_at = (try packed.find_bytes(magic)) + header_size + open(packed).plain.coded.size
+    index_at = (try packed.find_bytes(magic)) + coded_at + open(packed).plain.coded.size
     for size in 4..=index_at { expect open(packed[..size]) fails :truncated }
     for size in index_at + 1..packed.size { expect open(packed[..size]) fails :bad_index }
     expect open(packed + [0]) fails :bad_index
@@ -440,26 +484,26 @@ test "a numbered pack that's cut short anywhere, or has more after it, is refuse
 }
 
 test "numbers that are out of order, or aren't one for each caption, are refused" {
-  // The first number becomes 205, like the second.
-  expect open(with_byte(pack_numbers([101, 205]), 10, 205)) fails :bad_numbers
+  // These numbers take two bytes each, and the first becomes 205, like the second.
+  expect open(with_byte(pack_numbers([101, 205]), numbers_at + 1, 205)) fails :bad_numbers
 
   table = each(numbering.table_of([1, 2]), numbering.table_of([1, 3, 5, 7]))
   expect open(concat(["PCN1", table, small_pack()])) fails :bad_numbers
 }
 
 test "with any one bit flipped, a pack is refused or steps through just its exhibits" {
-  for packed in numbered_packs() + [small_pack()] {
-    for bit in 0..8 * packed.size {
-      var damaged = copy packed
-      flip(edit damaged, bit)
-      reader = open(damaged) catch _ { continue }
-      _ = visited(reader)
-    }
+  for packed in sample_packs() {
+    for damaged in openable_flips(packed) { _ = visited(open(damaged)) }
   }
 }
 
 // Neighboring bytes differ, so one that's put back in the wrong place is noticed.
 fn marked_buffer(size: Size) -> List<u8> { List.filled_by(size, at => u8(1 + at % 31)) }
+
+// Whether a marked buffer still has all of its marks from an index on.
+fn is_unwritten(buffer: [u8], from: Size = 0) -> Bool {
+  buffer[from..] == marked_buffer(buffer.size)[from..]
+}
 
 data Line { text: List<u8>, has_more: Bool }
 
@@ -470,40 +514,38 @@ fn no_more(text: [u8]) -> Line { Line { text, has_more: false } }
 fn previewed(reader: Reader, number: Int, buffer_size: Size) -> Line {
   var buffer = marked_buffer(buffer_size)
   preview = reader.preview(number, edit buffer)
-  expect buffer[preview.size..] == marked_buffer(buffer_size)[preview.size..]
+  expect is_unwritten(buffer, from: preview.size)
   Line { text: buffer[..preview.size], has_more: preview.has_more }
 }
 
-fn harbor_with_cafe() -> List<u8> { pack_numbered(harbor() + [(300, "Café 1900".bytes)]) }
-
 test "a preview gives what fits, and says whether there's more" {
-  packed = harbor_with_cafe()
+  packed = gallery_pack()
   reader = open(packed)
   expect previewed(reader, 90_210, 4) == with_more("Figu")
   expect previewed(reader, 205, 4) == with_more("Sext")
   expect previewed(reader, 101, 4) == no_more("Bell")
   expect previewed(reader, 90_210, 20) == no_more("Figurehead")
 
-  var small = [u8(0); 4]
+  var small = marked_buffer(4)
   expect reader.read(90_210, edit small) fails :buffer_too_small
 }
 
 test "a preview can have an empty buffer or an empty caption" {
-  packed = harbor_with_cafe()
+  packed = gallery_pack()
   reader = open(packed)
   expect previewed(reader, 101, 0) == with_more("")
   expect previewed(reader, 102, each(0, 4)) == no_more("")
 }
 
 test "any other number has no preview, and leaves the buffer alone" {
-  packed = harbor_with_cafe()
+  packed = gallery_pack()
   var buffer = marked_buffer(each(0, 4))
   expect open(packed).preview(each(-1, 103, 4_294_967_397), edit buffer) fails :no_such_caption
-  expect buffer == marked_buffer(buffer.size)
+  expect is_unwritten(buffer)
 }
 
 test "a preview doesn't split a character of two bytes" {
-  packed = harbor_with_cafe()
+  packed = gallery_pack()
   reader = open(packed)
   expect previewed(reader, 300, 3) == with_more("Caf")
   expect previewed(reader, 300, 4) == with_more("Caf")
@@ -552,7 +594,7 @@ test "a preview is the plain one, for any buffer and either kind of pack" (seed:
   edges: [u8] = [0, 'a', 0x7f, 0x80, 0x80, 0xa9, 0xbf, 0xbf, 0xc0, 0xff]
   texts = List.filled_by(4, _ => List.filled_by(rng.below(50), _ => edges[rng.below(edges.size)]))
   plain = pack(texts.map(text => text[..]))
-  numbered = pack_numbered(List.filled_by(texts.size, at => (900 - 7 * at, texts[at][..])))
+  numbered = pack_spaced(texts, 900, -7)
   (by_position, by_number) = (open(plain), open(numbered))
   for at, text in texts {
     for size in 0..text.size + 3 {
@@ -574,9 +616,9 @@ test "a preview of UTF-8 is UTF-8, and has every character that fits" (text: Tex
 test "a preview refuses a damaged caption, even if the damage is past the cut" {
   var buffer = marked_buffer(each(0, 1, 100))
   (packed, expected) = each(
-    (with_byte(small_pack(), small_index_at + 2, 0x56), ReadError.overrun),
-    (with_byte(small_pack(), small_index_at + 2, 0xa6), ReadError.out_of_bounds),
-    (with_byte(small_pack(), coded_at, 0), ReadError.too_long),
+    (small_pack_with_overrun(), ReadError.overrun),
+    (small_pack_with_bad_bounds(), ReadError.out_of_bounds),
+    (small_pack_with_long_caption(), ReadError.too_long),
     (with_byte(pack(["aaaa"]), coded_at, 0b0001_0000), ReadError.unknown_code),
   )
 
@@ -584,11 +626,9 @@ test "a preview refuses a damaged caption, even if the damage is past the cut" {
 }
 
 test "with any one bit flipped, a preview agrees with a read" {
-  packed = each(harbor_with_cafe(), small_pack(), pack(["aaaa", "a"]))
-  for bit in 0..8 * packed.size {
-    var damaged = copy packed
-    flip(edit damaged, bit)
-    reader = open(damaged) catch _ { continue }
+  packed = each(gallery_pack(), small_pack(), pack(["aaaa", "a"]))
+  for damaged in openable_flips(packed) {
+    reader = open(damaged)
     for number in visited(reader) {
       for size in [0, 1, 4, 20] {
         caption = read_copy(reader, number) catch reason {
@@ -603,19 +643,15 @@ test "with any one bit flipped, a preview agrees with a read" {
   }
 }
 
-fn dots(size: Size) -> List<u8> { List.filled(size, u8('.')) }
-
-// The header now says that the longest caption has 2 bytes.
-fn harbor_with_low_longest() -> List<u8> {
-  var packed = harbor_with_cafe()
-  packed[48] ^= 0x08
-  packed
+// The header now says that the longest caption has 2 bytes, and not 10.
+fn gallery_pack_with_low_longest() -> List<u8> {
+  with_flipped(gallery_pack(), gallery_plain_at + longest_low_byte_at, 0x08)
 }
 
 test "a caption that doesn't fit leaves the last one on show" {
-  packed = harbor_with_cafe()
+  packed = gallery_pack()
   reader = open(packed)
-  var line = dots(7)
+  var line = marked_buffer(7)
   expect reader.read(205, edit line) == 7 and line == "Sextant"
   expect reader.read(300, edit line) fails :buffer_too_small
   expect line == "Sextant"
@@ -623,15 +659,15 @@ test "a caption that doesn't fit leaves the last one on show" {
 }
 
 test "a buffer is left alone until it has room for the whole caption" {
-  packed = harbor_with_cafe()
+  packed = gallery_pack()
   reader = open(packed)
   for size in [0, 4, 9] {
-    var line = dots(size)
+    var line = marked_buffer(size)
     expect reader.read(90_210, edit line) fails :buffer_too_small
-    expect line == dots(size)
+    expect is_unwritten(line)
   }
 
-  var line = dots(10)
+  var line = marked_buffer(10)
   expect reader.read(90_210, edit line) == 10 and line == "Figurehead"
 }
 
@@ -639,48 +675,49 @@ test "a buffer that's one byte short of a million is left alone" {
   caption = List.filled(1_000_000, u8('a'))
   packed = pack(["Bell", caption])
   reader = open(packed)
-  var short = dots(999_999), exact = dots(1_000_000)
+  var short = marked_buffer(999_999), exact = marked_buffer(1_000_000)
   expect reader.read(1, edit short) fails :buffer_too_small
-  expect short.all(byte => byte == '.')
+  expect is_unwritten(short)
   expect reader.read(1, edit exact) == 1_000_000 and exact == caption
 }
 
 test "too small a buffer is left alone in a damaged pack too" {
-  packed = harbor_with_low_longest()
+  packed = gallery_pack_with_low_longest()
   reader = open(packed)
   expect reader.longest == 2
 
-  var line = dots(1)
+  var line = marked_buffer(1)
   expect reader.read(101, edit line) fails :buffer_too_small
-  expect line == "."
+  expect is_unwritten(line)
 }
 
 test "a preview that refuses a caption as too long leaves the buffer alone" {
-  packed = harbor_with_low_longest()
+  packed = gallery_pack_with_low_longest()
   reader = open(packed)
-  var line = dots(each(4, 20))
+  var line = marked_buffer(each(4, 20))
   expect reader.preview(101, edit line) fails :too_long
-  expect line == dots(line.size)
+  expect is_unwritten(line)
   expect previewed(reader, 102, line.size) == no_more("")
 }
 
 test "a preview that refuses a caption for its last code leaves the buffer alone" {
-  expect small_pack()[160] == 0x66
-  packed = with_byte(small_pack(), 160, 0x56)
+  packed = small_pack_with_overrun()
   reader = open(packed)
-  var line = dots(each(1, 3, 8))
+  var line = marked_buffer(each(1, 3, 8))
   expect reader.preview(0, edit line) fails :overrun
-  expect line == dots(line.size)
+  expect is_unwritten(line)
 
-  line = dots(4)
-  expect reader.preview(2, edit line) == Preview { size: 2, has_more: false } and line == "ca.."
+  line = marked_buffer(4)
+  expect reader.preview(2, edit line) == Preview { size: 2, has_more: false }
+  expect line[..2] == "ca" and is_unwritten(line, from: 2)
 }
 
 test "a preview leaves the buffer alone if just the last of a million codes is damaged" {
-  packed = with_byte(pack([List.filled(1_000_000, u8('a'))]), 125_155, 0x01)
-  var line = dots(each(32, 1_000_000))
+  last_coded_at = coded_at + 1_000_000 / 8 - 1
+  packed = with_byte(pack([List.filled(1_000_000, u8('a'))]), last_coded_at, 0x01)
+  var line = marked_buffer(each(32, 1_000_000))
   expect open(packed).preview(0, edit line) fails :unknown_code
-  expect line.all(byte => byte == '.')
+  expect is_unwritten(line)
 }
 
 // A few captions, from empty to several batches long, in either kind of pack. Up to three bits of
@@ -694,15 +731,15 @@ fn drawn_pack(edit rng: random.Rng) -> List<u8> {
   var packed = if rng.chance(0.5) {
     pack(texts.map(text => text[..]))
   } else {
-    pack_numbered(List.filled_by(texts.size, at => (7 * at, texts[at][..])))
+    pack_spaced(texts, 0, 7)
   }
 
   plain_at = packed.find_bytes(magic) else panic("every pack holds a plain one")
   for _ in 0..rng.below(4) {
     at = if rng.chance(0.2) {
-      plain_at + longest_at + 7
+      plain_at + longest_low_byte_at
     } else {
-      rng.between(plain_at + header_size, packed.size - 1)
+      rng.between(plain_at + coded_at, packed.size - 1)
     }
 
     flip(edit packed[at..], rng.below(8))
@@ -715,19 +752,17 @@ fn drawn_pack(edit rng: random.Rng) -> List<u8> {
 fn expect_refusals_leave_buffer(reader: Reader, number: Int, buffer_size: Size) {
   var buffer = marked_buffer(buffer_size)
   _ = reader.read(number, edit buffer) catch error {
-    if error is :no_such_caption | :buffer_too_small { expect buffer == marked_buffer(buffer_size) }
+    if error is :no_such_caption | :buffer_too_small { expect is_unwritten(buffer) }
   }
 
   buffer = marked_buffer(buffer_size)
-  _ = reader.preview(number, edit buffer) catch _ { expect buffer == marked_buffer(buffer_size) }
+  _ = reader.preview(number, edit buffer) catch _ { expect is_unwritten(buffer) }
 }
 
 test "a refusal leaves the buffer alone, with any one bit of the gallery flipped" {
-  packed = harbor_with_cafe()
-  for bit in 0..8 * packed.size {
-    var damaged = copy packed
-    flip(edit damaged, bit)
-    reader = open(damaged) catch _ { continue }
+  packed = gallery_pack()
+  for damaged in openable_flips(packed) {
+    reader = open(damaged)
     for number in visited(reader) {
       for size in [0, 1, 4, 20] { expect_refusals_leave_buffer(reader, number, size) }
     }

@@ -154,6 +154,15 @@ const numbers_at = 4 + 4 + 1
 
 // The gallery has five numbers of four bytes, and then its plain pack.
 const gallery_plain_at = numbers_at + 5 * 4
+const gallery_longest_at = gallery_plain_at + longest_low_byte_at
+const gallery_coded_at = gallery_plain_at + coded_at
+
+// The lowest byte of its first number, 101.
+const gallery_first_number_at = numbers_at + 3
+
+// Its index follows 17 bytes of coded text. That has a byte each for the width, the block's start
+// and the first caption's start, and then this one for that caption's end.
+const gallery_first_end_at = gallery_coded_at + 17 + 3
 
 fn with_byte(take packed: List<u8>, at: Int, byte: u8) -> List<u8> {
   packed[at] = byte
@@ -196,7 +205,7 @@ fn small_pack_with_long_caption() -> List<u8> { with_byte(small_pack(), coded_at
 
 // The header now says that the longest caption has 2 bytes, and not 10.
 fn gallery_pack_with_low_longest() -> List<u8> {
-  with_flipped(gallery_pack(), gallery_plain_at + longest_low_byte_at, 0x08)
+  with_flipped(gallery_pack(), gallery_longest_at, 0x08)
 }
 
 // ## A pack has the bytes that the format gives, and is small
@@ -209,7 +218,7 @@ test "the format, worked by hand" {
   coded: [u8] = [0b0_10_0_11_11, 0b0_0000000]
   boundaries: [u8] = [4, 0x00, 0x66, 0x90]
   expect small_pack() == concat(["PCC1", sizes, lengths, coded, boundaries])
-  expect small_pack()[small_ends_at] == 0x66
+  expect small_ends_at == 160 and small_pack()[small_ends_at] == 0x66
 }
 
 test "the numbered format, worked by hand, from each of the 120 orders" {
@@ -221,6 +230,12 @@ test "the numbered format, worked by hand, from each of the 120 orders" {
   packed = pack_numbered(exhibits)
   expect packed == concat(["PCN1", [0, 0, 0, 5, 4], numbers, plain])
   expect packed.size <= plain.size + 32
+}
+
+test "the gallery has 210 bytes, and the fields that these tests damage are at known ones" {
+  expect gallery_pack().size == 210
+  expect gallery_first_number_at == 12 and gallery_longest_at == 48
+  expect gallery_coded_at == 185 and gallery_first_end_at == 205
 }
 
 test "of bytes that are equally common, the highest is stored with the shortest code" {
@@ -340,6 +355,14 @@ test "no exhibits at all" {
   expect reader.next(-1) is none and reader.previous(1) is none
 }
 
+test "a pack can be a caption" {
+  inner = gallery_pack()
+  outer = pack_numbered([(7, inner[..])])
+  caption = read_copy(open(outer), 7)
+  expect caption == inner
+  expect read_copy(open(caption), 205) == "Sextant"
+}
+
 test "a number that has no caption is refused" {
   packed = small_pack()
   expect read_copy(
@@ -403,11 +426,6 @@ test "any exhibits are refused for their lowest fault, or read back in order" (s
   expect pack_numbered(exhibits) == packed
 }
 
-test "a refusal says what's wrong, and gives the number" {
-  expect "{PackError.given_twice(7)}" == "exhibit number 7 is given twice"
-  expect "{PackError.out_of_range(-2)}" == "exhibit number -2 is out of range"
-}
-
 // ## Stepping visits just the exhibits
 
 test "next and previous give the nearest exhibit, and don't wrap round" {
@@ -463,6 +481,23 @@ test "a preview doesn't split a character of four bytes" {
   expect previewed(reader, 0, each(1, 2, 3)) == with_more("")
   expect previewed(reader, 0, 4) == with_more(caption[..4])
   expect previewed(reader, 0, 5) == no_more(caption)
+}
+
+test "a preview can part a letter from its combining accent" {
+  caption = concat(["Cafe", [0xcc, 0x81], " 1900"])
+  packed = pack([caption])
+  reader = open(packed)
+  expect previewed(reader, 0, each(4, 5)) == with_more("Cafe")
+  expect previewed(reader, 0, 6) == with_more(concat(["Cafe", [0xcc, 0x81]]))
+}
+
+test "a preview can part the two halves of a flag" {
+  flag: [u8] = [0xf0, 0x9f, 0x87, 0xab, 0xf0, 0x9f, 0x87, 0xb7]
+  packed = pack([flag])
+  reader = open(packed)
+  expect previewed(reader, 0, 3) == with_more("")
+  expect previewed(reader, 0, each(4, 7)) == with_more(flag[..4])
+  expect previewed(reader, 0, 8) == no_more(flag)
 }
 
 test "a preview of bytes that aren't UTF-8 falls short by three at most, or fills the buffer" {
@@ -649,6 +684,25 @@ test "bits that aren't a code are refused" {
   expect read_copy(open(with_byte(pack(["aaaa"]), coded_at, 0b0010_0000)), 0) fails :unknown_code
 }
 
+test "a read gives the first failure that it meets" {
+  packed = small_pack_with_overrun()
+  reader = open(packed)
+  var short = marked_buffer(each(0, 2)), long = marked_buffer(each(3, 4))
+  expect reader.read(0, edit short) fails :buffer_too_small
+  expect reader.read(0, edit long) fails :overrun
+}
+
+test "if the longest size is too low, a caption is too long once the buffer has that size" {
+  packed = gallery_pack_with_low_longest()
+  reader = open(packed)
+  expect reader.longest == 2
+
+  var buffer = marked_buffer(20)
+  expect reader.read(101, edit buffer[..1]) fails :buffer_too_small
+  expect reader.read(101, edit buffer[..each(2, 20)]) fails :too_long
+  expect reader.read(102, edit buffer[..0]) == 0
+}
+
 test "a preview refuses a damaged caption, even if the damage is past the cut" {
   var buffer = marked_buffer(each(0, 1, 100))
   (packed, expected) = each(
@@ -809,4 +863,51 @@ test "one flipped bit in the coded text spoils just the caption that it's in" {
 
     expect spoiled == 1
   }
+}
+
+// ## There's no checksum, so some damage goes unnoticed
+
+test "a flipped bit in the coded text can change a caption" {
+  packed = with_flipped(gallery_pack(), gallery_coded_at, 0x01)
+  reader = open(packed)
+  for (number, caption) in gallery() {
+    expect read_copy(reader, number) == if number == 101 { "Ball".bytes } else { caption }
+  }
+}
+
+test "a flipped bit in the numbers can renumber an exhibit" {
+  packed = with_flipped(gallery_pack(), gallery_first_number_at, 0x01)
+  reader = open(packed)
+  expect read_copy(reader, 100) == "Bell"
+  expect read_copy(reader, 101) fails :no_such_caption
+  expect reader.previous(102) == 100
+}
+
+test "a flipped bit in the index can give a caption some of another's text" {
+  packed = with_flipped(gallery_pack(), gallery_first_end_at, 0x08)
+  reader = open(packed)
+  expect read_copy(reader, 101) == "BellSe"
+  expect read_copy(reader, 102) fails :out_of_bounds
+  expect read_copy(reader, 205) == "Sextant"
+}
+
+// ## Errors can be shown as they are
+
+test "a refusal to pack says what's wrong, and gives the number" {
+  expect "{PackError.given_twice(7)}" == "exhibit number 7 is given twice"
+  expect "{PackError.out_of_range(-2)}" == "exhibit number -2 is out of range"
+}
+
+test "a refusal to open says what's wrong" {
+  packed = gallery_pack()
+  expect open([]) fails error and "{error}" == "these aren't packed captions"
+  expect open(packed[..100]) fails error and "{error}" == "the packed captions are cut short"
+  expect open(packed + packed) fails error and "{error}" == "the index doesn't match the header"
+}
+
+test "a refusal to read says what's wrong" {
+  packed = gallery_pack()
+  var buffer = marked_buffer(6)
+  expect open(packed).read(205, edit buffer) fails error
+    and "{error}" == "the caption doesn't fit in the buffer"
 }

@@ -48,7 +48,7 @@ demo/main.stet is a tiny audio guide: build it with `stet build demo/main.stet -
 `stet add`, and your program's first proof or release, each check this package's proofs again. That takes one to three minutes on four cores, and the results are then cached. Running and building don't wait for it.
 
 ## How it works
-- **The code** is the smallest with no word over 15 bits, found by package-merge. Only its lengths are stored, in a header of 156 bytes. The format is at the top of captions.stet.
+- **The code** is the smallest with no word over 15 bits, found by package-merge. Only its lengths are stored, in a header of 156 bytes. src/layout.stet describes the format.
 - **The index** has a position for every 32 captions and a short offset for each, which is about two bytes a caption. It finds any caption in constant time. `open` reads it up to the first caption with enough bits for `longest`, which in prose is one of the first few.
 - **The exhibit numbers** are a sorted table in front of the plain list's pack. They add 9 bytes, plus 4 for each exhibit, or 2 if all are below 65,536. Numbers with no gaps add 13 bytes in all. `open` checks the whole table, and a read or a step finds its number by binary search, or by subtraction if there are no gaps.
 - **The packer** counts and encodes two bytes at a time, in parts of about a megabyte. A part's counts say where the next one starts, so each is written straight to its place. It uses about 145 KB of stack on each thread.

@@ -835,7 +835,7 @@ test "a caption reads back and previews whatever happens to the others' bits" (
   reader = open(packed)
   var rng = random.new(seed)
   for number, caption in captions {
-    own = (reader.plain.boundaries.position(number), reader.plain.boundaries.position(number + 1))
+    own = (reader.plain.boundaries.at(number), reader.plain.boundaries.at(number + 1))
     var damaged = copy packed
     for bit in 0..8 * reader.plain.coded.size {
       if not (own.0 <= bit < own.1) and rng.chance(0.5) { flip(edit damaged[coded_at..], bit) }

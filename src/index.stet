@@ -138,7 +138,7 @@ fn Piece.widened(self, offset: Width) -> List<u8> {
   claim are_blocks(result, Widths { ..@widths, offset }, @positions)
 
   narrow = Index { blocks: @blocks, widths: @widths, size: @size }
-  positions = List.filled_by(@size, number => Position(narrow.position(number)))
+  positions = List.filled_by(@size, number => Position(narrow.at(number)))
   blocks_of(positions, Widths { ..@widths, offset })
 }
 
@@ -199,7 +199,7 @@ pub fn Index.open(bytes: [u8], size: Size, greatest: Position) -> Index? {
 }
 
 // If the bytes are damaged, the positions may be out of order or beyond the greatest.
-pub fn Index.position(self, number: Size) -> Int {
+pub fn Index.at(self, number: Size) -> Int {
   require number < @size
   claim never panics
   claim result == position_in_blocks(@blocks, @widths.base, @widths.offset, number)
@@ -212,10 +212,10 @@ pub fn Index.position(self, number: Size) -> Int {
 // Whether some position is at least that far beyond the one before it. It stops at the first.
 pub fn Index.has_gap_of(self, least: Size) -> Bool {
   claim never panics
-  claim result == any n in 0..@size - 1 { @position(n + 1) - @position(n) >= least }
+  claim result == any n in 0..@size - 1 { @at(n + 1) - @at(n) >= least }
 
   for number in 0..@size - 1 {
-    if @position(number + 1) - @position(number) >= least { return true }
+    if @at(number + 1) - @at(number) >= least { return true }
   }
 
   false

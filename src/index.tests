@@ -10,7 +10,7 @@ fn expect_round_trip(positions: [Position]) {
   expect bytes.size <= room(positions.size, greatest, greatest)
 
   index = Index.open(bytes, positions.size, greatest) else panic("the index was refused")
-  for number, position in positions { expect index.position(number) == position }
+  for number, position in positions { expect index.at(number) == position }
 }
 
 test "an index, worked by hand" {

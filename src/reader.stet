@@ -5,7 +5,7 @@ part of captions
 import ./cut
 import ./decoder { Decoder }
 import ./index { Index }
-import ./walk
+import ./walk { DecodeError }
 
 // Returns a pack's table of numbers, if it has one, and where its plain pack starts.
 fn open_numbers(packed: [u8]) -> (Numbering?, Size) fails OpenError {
@@ -33,7 +33,7 @@ fn open_numbers(packed: [u8]) -> (Numbering?, Size) fails OpenError {
   (table, plain_at)
 }
 
-// Reads the captions of a plain pack, whose numbers are their positions.
+// Reads the captions of a plain pack by their positions, from 0. It knows no exhibit numbers.
 type PlainReader {
   count: Size,
   longest: Size,
@@ -76,7 +76,7 @@ fn open_plain(packed: [u8]) -> PlainReader fails OpenError {
   index_at = header_size + bit_count.ceil_div(8)
   if index_at >= packed.size { fail :truncated }
   boundaries = Index.open(packed[index_at..], count + 1, bit_count) else fail :bad_index
-  if boundaries.position(0) != 0 or boundaries.position(count) != bit_count { fail :bad_index }
+  if boundaries.at(0) != 0 or boundaries.at(count) != bit_count { fail :bad_index }
 
   // The caller will make a buffer of this size, so one caption alone has to have that many bits.
   if longest > 0 and not boundaries.has_gap_of(longest) { fail :bad_header }
@@ -100,81 +100,65 @@ fn stored_lengths(packed: [u8]) -> Lengths {
   stored
 }
 
-fn PlainReader.read(self, number: Int, edit buffer: [u8]) -> Size fails ReadError {
+fn PlainReader.read(self, position: Int, edit buffer: [u8]) -> Size fails ReadError {
   claim never panics
   claim terminates
-  claim (fails :no_such_caption) == (number < 0 or number >= @count)
+  claim (fails :no_such_caption) == (position < 0 or position >= @count)
   claim if fails :buffer_too_small { buffer == old buffer }
   claim if buffer.size >= @longest { never (fails :buffer_too_small) }
   claim if succeeds { result <= buffer.size and result <= @longest }
   claim if succeeds {
-    0 <= @boundaries.position(number) <= @boundaries.position(number + 1) <= 8 * @coded.size
+    0 <= @boundaries.at(position) <= @boundaries.at(position + 1) <= 8 * @coded.size
   }
 
   // It gives the text that walking the code bit by bit gives, or fails for the same reason.
   spec size = (old buffer).size
   claim if fails error {
-    caption_at(@packed, number, size) fails reason and reason == error
+    caption_at(@packed, position, size) fails reason and reason == error
   }
 
   claim if succeeds {
-    caption_at(@packed, number, size) returns text and buffer[..result] == text
+    caption_at(@packed, position, size) returns text and buffer[..result] == text
   }
 
   claim if succeeds { buffer[result..] == (old buffer)[result..] }
 
-  (start, end) = @bounds_of(number)
-
-  // The decoder is only given the bytes that this caption has bits in.
-  own_bytes = @coded[start / 8..end.ceil_div(8)]
-  (from, to) = (start % 8, end - 8 * (start / 8))
+  (bytes, start, end) = @bits_of(position)
   room = min(buffer.size, @longest)
-  proof walk.same_walk(@tables.lengths, own_bytes, from, to, room, @coded, start - from)
 
   {
     // If the caption may not fit, that's found out before anything is written.
-    if room < @longest { _ = @tables.measure(own_bytes, from, to, room) }
-    @tables.decode(own_bytes, from, to, edit buffer[..room])
+    if room < @longest { _ = @tables.measure(bytes, start, end, room) }
+    @tables.decode(bytes, start, end, edit buffer[..room])
   } catch error {
-    fail match error {
-      :unknown_code => ReadError.unknown_code
-      :cut_short => ReadError.overrun
-      :output_full => if room < @longest { ReadError.buffer_too_small } else { ReadError.too_long }
-    }
+    fail @read_error(error, room)
   }
 }
 
-fn PlainReader.preview(self, number: Int, edit buffer: [u8]) -> Preview fails ReadError {
+fn PlainReader.preview(self, position: Int, edit buffer: [u8]) -> Preview fails ReadError {
   claim never panics
   claim terminates
-  claim (fails :no_such_caption) == (number < 0 or number >= @count)
+  claim (fails :no_such_caption) == (position < 0 or position >= @count)
   claim if fails { buffer == old buffer }
   claim never (fails :buffer_too_small)
   claim if fails error {
-    caption_at(@packed, number, @longest) fails reason and reason == error
+    caption_at(@packed, position, @longest) fails reason and reason == error
   }
 
   claim if succeeds {
-    caption_at(@packed, number, @longest) returns text
+    caption_at(@packed, position, @longest) returns text
       and is_preview_of(text, result, old buffer, buffer)
   }
 
-  (start, end) = @bounds_of(number)
-  own_bytes = @coded[start / 8..end.ceil_div(8)]
-  (from, to) = (start % 8, end - 8 * (start / 8))
-  proof walk.same_walk(@tables.lengths, own_bytes, from, to, @longest, @coded, start - from)
+  (bytes, start, end) = @bits_of(position)
 
   // The cut isn't known until the buffer is full, so the bytes that may be past it are saved.
   tail_at = max(buffer.size - cut.max_shortfall, 0)
   var tail = [u8(0); cut.max_shortfall]
   tail[..buffer.size - tail_at].copy_from(buffer[tail_at..])
 
-  (kept, left_out) = @tables.decode_start(own_bytes, from, to, @longest, edit buffer) catch error {
-    fail match error {
-      :unknown_code => ReadError.unknown_code
-      :cut_short => ReadError.overrun
-      :output_full => ReadError.too_long
-    }
+  (kept, left_out) = @tables.decode_start(bytes, start, end, @longest, edit buffer) catch error {
+    fail @read_error(error, @longest)
   }
 
   next = left_out else return Preview { size: kept, has_more: false }
@@ -183,11 +167,34 @@ fn PlainReader.preview(self, number: Int, edit buffer: [u8]) -> Preview fails Re
   Preview { size, has_more: true }
 }
 
-// The bits of the coded text at which a caption starts and ends.
-inline fn PlainReader.bounds_of(self, number: Int) -> (Position, Position) fails ReadError {
-  if not (0 <= number < @count) { fail :no_such_caption }
-  start = @boundaries.position(number)
-  end = @boundaries.position(number + 1)
+// The bytes that a caption has bits in, and the bits of those at which it starts and ends. The
+// decoder loads whole words, so it's only given these bytes, to keep it from touching the rest.
+inline fn PlainReader.bits_of(self, position: Int) -> ([u8], Int, Int) fails ReadError {
+  // A walk of those bits finds what it would find in the whole coded text.
+  spec from = boundary_in(@packed, position)
+  spec to = boundary_in(@packed, position + 1)
+  claim if succeeds {
+    every room: Int {
+      walk.walk(@tables.lengths, result.0, result.1, result.2, room)
+        == walk.walk(@tables.lengths, @coded, from, to, room)
+    }
+  } by {
+    walk.same_walk(@tables.lengths, result.0, result.1, result.2, room, @coded, from - result.1)
+  }
+
+  if not (0 <= position < @count) { fail :no_such_caption }
+  start = @boundaries.at(position)
+  end = @boundaries.at(position + 1)
   if not (start <= end <= @bit_count) { fail :out_of_bounds }
-  (start, end)
+  (@coded[start / 8..end.ceil_div(8)], start % 8, end - 8 * (start / 8))
+}
+
+// What it means if decoding a caption fails, with room for that many bytes. Running out of room is
+// only damage if there was enough for the longest caption.
+fn PlainReader.read_error(self, error: DecodeError, room: Size) -> ReadError {
+  match error {
+    :unknown_code => :unknown_code
+    :cut_short => :overrun
+    :output_full => if room < @longest { :buffer_too_small } else { :too_long }
+  }
 }

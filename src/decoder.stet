@@ -431,20 +431,11 @@ fn Decoder.decode_plainly(
       window = window <<% width_of(step)
     }
 
-    // A link uses no bits, so the lookups after it all found the same link.
+    // A link uses no bits, so the lookups after it all found the same link. Its code is well inside
+    // the bits, so this fast loop does without a cursor and its checks.
     if step == 0 {
-      proof takes_step(
-        @lengths,
-        bits.peek(bytes, at),
-        bytes,
-        57,
-        done.at,
-        had,
-        at,
-        output[..written],
-        end,
-        output.size,
-      )
+      proof next_code(@lengths, bits.peek(bytes, at), bytes, at, 57)
+      proof takes_step(@lengths, bytes, done.at, had, at, output[..written], end, output.size)
       symbol = @symbol_at(bits.peek(bytes, at)) else fail :unknown_code
       output[written] = symbol
       written += 1
@@ -452,49 +443,24 @@ fn Decoder.decode_plainly(
     }
   }
 
-  // Near the end, a load has to be padded, so each one is used for as many codes as it can be.
-  var window = u64(0), loaded_to = at
-  while at < limit {
-    // The window has the bits from here up to where it was loaded.
-    invariant at == loaded_to or (loaded_to - at <= 57 and shows(window, bytes, at, loaded_to - at))
+  // A whole pass could now overshoot the bits or the output, so each code is checked.
+  var cursor = Cursor(at)
+  while cursor.at < limit {
+    invariant cursor.is_over(bytes) and 0 <= cursor.at <= end
 
     // The symbols written so far are those that the bits so far spell.
-    invariant advances(@lengths, bytes, done.at, had, at, output[..written])
-    invariant is_untouched(output, old output, written + Int(at < limit))
+    invariant advances(@lengths, bytes, done.at, had, cursor.at, output[..written])
+    invariant is_untouched(output, old output, written + Int(cursor.at < limit))
     decreases output.size - written
 
-    if loaded_to - at < max_length { (window, loaded_to) = (bits.peek(bytes, at), at + 57) }
-    spec has = output[..written]
-    proof takes_step(
-      @lengths,
-      window,
-      bytes,
-      loaded_to - at,
-      done.at,
-      had,
-      at,
-      has,
-      end,
-      output.size,
-    )
-    symbol = @symbol_at(window) else fail :unknown_code
-    proof bits.shifted_shows(
-      window,
-      bytes,
-      at,
-      loaded_to - at,
-      @lengths[symbol],
-      loaded_to - at - @lengths[symbol],
-    )
-    at += @lengths[symbol]
-    window = window <<% @lengths[symbol]
-    if at > end { fail :cut_short }
+    proof takes_step(@lengths, bytes, done.at, had, cursor.at, output[..written], end, output.size)
+    symbol = @next_symbol(bytes, edit cursor, end)
     if written == output.size { fail :output_full }
     output[written] = symbol
     written += 1
   }
 
-  Progress { at, written }
+  Progress { at: cursor.at, written }
 }
 
 // Returns how many bytes the bits from start up to end spell, which may be up to `max_size`. It
@@ -509,28 +475,20 @@ pub fn Decoder.measure(self, bytes: [u8], start: Int, end: Int, max_size: Size) 
   claim if fails error { walked.error == error }
   claim if succeeds { walked.error is none and result == walked.text.size }
 
-  var at = start, size = 0
-  var window = u64(0), loaded_to = at
+  var cursor = Cursor(start), size = 0
   spec var text: [u8] = []
-  while at < end {
-    // The window has the bits from here up to where it was loaded.
-    invariant at == loaded_to or (loaded_to - at <= 57 and shows(window, bytes, at, loaded_to - at))
+  while cursor.at < end {
+    invariant cursor.is_over(bytes) and 0 <= cursor.at <= end
 
     // The text is what the bits so far spell.
-    invariant advances(@lengths, bytes, start, [], at, text) and at <= end
+    invariant advances(@lengths, bytes, start, [], cursor.at, text)
 
     // Only its size is kept.
     invariant size == text.size and size <= max_size
     decreases max_size - size
 
-    if loaded_to - at < max_length { (window, loaded_to) = (bits.peek(bytes, at), at + 57) }
-    spec shown = loaded_to - at
-    proof takes_step(@lengths, window, bytes, shown, start, [], at, text, end, max_size)
-    symbol = @symbol_at(window) else fail :unknown_code
-    proof bits.shifted_shows(window, bytes, at, shown, @lengths[symbol], shown - @lengths[symbol])
-    at += @lengths[symbol]
-    window = window <<% @lengths[symbol]
-    if at > end { fail :cut_short }
+    proof takes_step(@lengths, bytes, start, [], cursor.at, text, end, max_size)
+    symbol = @next_symbol(bytes, edit cursor, end)
     if size == max_size { fail :output_full }
     size += 1
     spec text = text + [symbol]
@@ -568,23 +526,67 @@ pub fn Decoder.decode_start(
   // Nothing is written until all of the bits are known to be sound.
   size = @measure(bytes, start, end, max_size)
 
-  var at = start
+  var cursor = Cursor(start)
   for kept in 0..size {
     // The bits from here on spell the rest of the text, and the output has the part before it.
-    spec rest = walk.walk(@lengths, bytes, at, end, max_size - kept)
+    spec rest = walk.walk(@lengths, bytes, cursor.at, end, max_size - kept)
 
-    invariant start <= at <= end and rest.error is none and rest.text == walked.text[kept..]
+    invariant cursor.is_over(bytes) and 0 <= cursor.at <= end
+    invariant rest.error is none and rest.text == walked.text[kept..]
     invariant kept <= output.size and output == walked.text[..kept] + (old output)[kept..]
 
-    proof next_code(@lengths, bits.peek(bytes, at), bytes, at, 57)
-    proof walk.first_step(@lengths, bytes, at, end, max_size - kept)
-    symbol = @symbol_at(bits.peek(bytes, at)) else panic("the bits that were measured are codes")
+    proof walk.first_step(@lengths, bytes, cursor.at, end, max_size - kept)
+    symbol = @next_symbol(bytes, edit cursor, end)
     if kept == output.size { return (kept, symbol) }
     output[kept] = symbol
-    at += @lengths[symbol]
   }
 
   (size, none)
+}
+
+// A place in the bits, for going through them one code at a time. The window has the bits from
+// there up to `loaded_to`, so that one load serves as many codes as it can.
+type Cursor { at: Int, window: u64, loaded_to: Int }
+
+fn Cursor.new(at: Int) -> Cursor { Cursor { at, window: 0, loaded_to: at } }
+
+spec fn Cursor.is_over(self, bytes: [u8]) -> Bool {
+  @at == @loaded_to or (@loaded_to - @at <= 57 and shows(@window, bytes, @at, @loaded_to - @at))
+}
+
+// Moves past one code, which has to stop by the end, and returns its symbol.
+inline fn Decoder.next_symbol(self, bytes: [u8], edit cursor: Cursor, end: Int) -> u8
+    fails DecodeError {
+  proved require cursor.is_over(bytes), 0 <= cursor.at < end <= 8 * bytes.size
+  claim never panics
+
+  spec found = owner(@lengths, number_at(bytes, old cursor.at, max_length))
+  claim if found is some(symbol) {
+    if old cursor.at + @lengths[symbol] <= end {
+      succeeds and result == symbol and cursor.at == old cursor.at + @lengths[symbol]
+    } else {
+      fails :cut_short
+    }
+  } else {
+    fails :unknown_code
+  }
+
+  claim if succeeds { cursor.is_over(bytes) }
+
+  if cursor.loaded_to - cursor.at < max_length {
+    cursor.window = bits.peek(bytes, cursor.at)
+    cursor.loaded_to = cursor.at + 57
+  }
+
+  spec shown = cursor.loaded_to - cursor.at
+  proof next_code(@lengths, cursor.window, bytes, cursor.at, shown)
+  symbol = @symbol_at(cursor.window) else fail :unknown_code
+  length = @lengths[symbol]
+  proof bits.shifted_shows(cursor.window, bytes, cursor.at, shown, length, shown - length)
+  cursor.at += length
+  cursor.window = cursor.window <<% length
+  if cursor.at > end { fail :cut_short }
+  symbol
 }
 
 // Returns the symbol whose code is at the top of the window.

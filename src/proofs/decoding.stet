@@ -163,9 +163,7 @@ proof fn looks_up_more(
 // Decoding one symbol fails just as the whole walk does, or else adds to the text.
 proof fn takes_step(
   lengths: Lengths,
-  window: u64,
   bytes: [u8],
-  shown: Int,
   from: Int,
   had: [u8],
   at: Int,
@@ -173,11 +171,11 @@ proof fn takes_step(
   end: Int,
   room: Int,
 ) {
-  require is_possible(lengths), shows(window, bytes, at, shown), max_length <= shown <= 64
+  require is_possible(lengths)
   require advances(lengths, bytes, from, had, at, has), at < end, has.size <= room
 
   error = walk.walk(lengths, bytes, from, end, room - had.size).error
-  claim if owner(lengths, window >> (64 - max_length)) is some(symbol) {
+  claim if owner(lengths, number_at(bytes, at, max_length)) is some(symbol) {
     advances(lengths, bytes, from, had, at + lengths[symbol], has + [symbol])
       and if at + lengths[symbol] > end {
         error == :cut_short
@@ -188,7 +186,11 @@ proof fn takes_step(
     error == :unknown_code
   }
 
-  next_code(lengths, window, bytes, at, shown)
+  if owner(lengths, number_at(bytes, at, max_length)) is some(symbol) {
+    walk.code_is_owned(lengths, bytes, at, symbol)
+    walk.spells_one(lengths, bytes, at, symbol)
+  }
+
   walk_follows(lengths, bytes, from, had, at, has, end, room)
   walk.first_step(lengths, bytes, at, end, room - has.size)
 }

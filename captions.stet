@@ -64,14 +64,11 @@ pub fn pack(captions: [[u8]]) -> List<u8> {
   claim terminates
 
   // The pack will open, and has each caption just as it was given.
-  claim is_pack_of(result, captions)
+  claim is_plain_pack_of(result, captions)
 
-  // The captions take no more bits than they would with any other code within the limit.
-  claim bit_count_in(result) == bit_size(lengths_in(result), text_of(captions))
-  claim is_best_for(lengths_in(result), text_of(captions))
-
-  // Of two bytes that are equally common, the lower never has the shorter code.
-  claim breaks_ties(lengths_in(result), text_of(captions))
+  // The captions take no more bits than they would with any other code within the limit. Of two
+  // bytes that are equally common, the lower never has the shorter code.
+  claim has_best_code(result, text_of(captions))
 
   proof counting.size_of_text(captions)
   pack_in_parts(captions, part_size)

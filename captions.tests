@@ -104,8 +104,8 @@ fn visited(reader: Reader) -> List<Int> {
 
 // ## Helpers: slow models
 
-// The plain packer, which counts and writes one byte at a time.
-fn plain_pack(captions: [[u8]]) -> List<u8> {
+// Makes a plain pack by counting and writing one byte at a time.
+fn model_pack(captions: [[u8]]) -> List<u8> {
   var counts = [0; symbol_count]
   for caption in captions {
     for byte in caption { counts[byte] += 1 }
@@ -129,8 +129,8 @@ fn plain_pack(captions: [[u8]]) -> List<u8> {
   index.append(packed + writer.finish(), [index.Piece(boundaries, bit_count)])
 }
 
-// The plain preview, which has the whole caption and tries every size.
-fn plain_preview(caption: [u8], buffer_size: Size) -> Line {
+// Previews a caption by having all of it, and trying every size.
+fn model_preview(caption: [u8], buffer_size: Size) -> Line {
   if caption.size <= buffer_size { return no_more(caption) }
   sizes = List.filled_by(buffer_size + 1, size => size)
   allowed = sizes.filter(size => buffer_size - size <= 3 and not (0x80 <= caption[size] <= 0xbf))
@@ -226,7 +226,7 @@ test "the numbered format, worked by hand, from each of the 120 orders" {
   for at in 1..5 { exhibits.swap(at, each(0..=at)) }
 
   numbers: [u8] = [0, 0, 0, 101, 0, 0, 0, 102, 0, 0, 0, 205, 0, 0, 0x01, 0x2c, 0, 0x01, 0x60, 0x62]
-  plain = plain_pack(["Bell", "", "Sextant", "Café 1900", "Figurehead"])
+  plain = model_pack(["Bell", "", "Sextant", "Café 1900", "Figurehead"])
   packed = pack_numbered(exhibits)
   expect packed == concat(["PCN1", [0, 0, 0, 5, 4], numbers, plain])
   expect packed.size <= plain.size + 32
@@ -243,7 +243,7 @@ test "of bytes that are equally common, the highest is stored with the shortest 
   expect [lengths[1], lengths[2], lengths[128]] == [2, 2, 1]
 }
 
-test "parts of any size join to the plain packer's bytes" (seed: u32, extra: u8) {
+test "parts of any size join to the model's bytes" (seed: u32, extra: u8) {
   // A run of captions may take no bits, or too few to fill a byte, or far more than the other runs.
   var rng = random.new(seed), captions = List<List<u8>>()
   for run in [256, 256, 256, Int(extra)] {
@@ -256,7 +256,7 @@ test "parts of any size join to the plain packer's bytes" (seed: u32, extra: u8)
   }
 
   texts = captions.map(caption => caption[..])
-  expected = plain_pack(texts)
+  expected = model_pack(texts)
   for bytes_per_part in [1, 1000, part_size] {
     expect pack_in_parts(texts, bytes_per_part) == expected
   }
@@ -284,7 +284,7 @@ test "a reader's tables fit in 5 KiB, whatever the exhibit numbers" {
 // Reads every caption in a shuffled order, into one buffer.
 fn expect_round_trip(captions: [List<u8>]) {
   packed = pack(captions.map(caption => caption[..]))
-  expect packed == plain_pack(captions.map(caption => caption[..]))
+  expect packed == model_pack(captions.map(caption => caption[..]))
 
   reader = open(packed)
   expect reader.count == captions.size
@@ -322,7 +322,7 @@ test "every byte, with counts so skewed that the length limit binds" {
 test "a plain list's exhibits are its positions" {
   captions: List<[u8]> = ["Bell", "", "Sextant"]
   packed = pack(captions)
-  expect packed == plain_pack(captions)
+  expect packed == model_pack(captions)
 
   reader = open(packed)
   expect read_copy(reader, 2) == "Sextant"
@@ -518,7 +518,7 @@ test "a plain list has previews, even of a million bytes" {
   expect previewed(reader, 3, 3) fails ReadError.no_such_caption
 }
 
-test "a preview is the plain one, for any buffer and either kind of pack" (seed: u32) {
+test "a preview is the model's, for any buffer and either kind of pack" (seed: u32) {
   var rng = random.new(seed)
   edges: [u8] = [0, 'a', 0x7f, 0x80, 0x80, 0xa9, 0xbf, 0xbf, 0xc0, 0xff]
   texts = List.filled_by(4, _ => List.filled_by(rng.below(50), _ => edges[rng.below(edges.size)]))
@@ -527,8 +527,8 @@ test "a preview is the plain one, for any buffer and either kind of pack" (seed:
   (by_position, by_number) = (open(plain), open(numbered))
   for at, text in texts {
     for size in 0..text.size + 3 {
-      expect previewed(by_position, at, size) == plain_preview(text, size)
-      expect previewed(by_number, 900 - 7 * at, size) == plain_preview(text, size)
+      expect previewed(by_position, at, size) == model_preview(text, size)
+      expect previewed(by_number, 900 - 7 * at, size) == model_preview(text, size)
     }
   }
 }
@@ -727,7 +727,7 @@ test "with any one bit flipped, a preview agrees with a read" {
           continue
         }
 
-        expect previewed(reader, number, size) == plain_preview(caption, size)
+        expect previewed(reader, number, size) == model_preview(caption, size)
       }
     }
   }
@@ -843,7 +843,7 @@ test "a caption reads back and previews whatever happens to the others' bits" (
 
     expect read_copy(open(damaged), number) == caption
     for size in [0, caption.size / 2, caption.size, caption.size + 1] {
-      expect previewed(open(damaged), number, size) == plain_preview(caption, size)
+      expect previewed(open(damaged), number, size) == model_preview(caption, size)
     }
   }
 }

@@ -237,7 +237,7 @@ pub fn numbered_asks_for_little(exhibits: [Exhibit], damaged_size: u64) -> Size 
 }
 
 fn open_with_longest(take packed: List<u8>, damaged_size: u64, collection: [[u8]]) -> Size {
-  proved require is_pack(packed), captions.is_pack_of(plain_in(packed), collection)
+  proved require is_pack(packed), captions.is_plain_pack_of(plain_in(packed), collection)
   spec longest = collection.map(caption => caption.size).max() else 0
   claim if succeeds { result <= 15 * longest }
 

@@ -356,7 +356,7 @@ pub fn Decoder.decode(self, bytes: [u8], start: Int, end: Int, edit output: [u8]
   }
 
   spec had = output[..done.written]
-  size = @decode_plainly(bytes, done, end, end, edit output).written
+  size = @decode_without_lanes(bytes, done, end, end, edit output).written
   proof walk_follows(@lengths, bytes, done.at, had, end, output[..size], end, output.size)
   size
 }
@@ -365,7 +365,7 @@ pub fn Decoder.decode(self, bytes: [u8], start: Int, end: Int, edit output: [u8]
 type Progress { at: Int where 0 <= it < 1 << 60, written: Size }
 
 // Decodes one lookup after another, until it has done every code that starts before the limit.
-fn Decoder.decode_plainly(
+fn Decoder.decode_without_lanes(
   self,
   bytes: [u8],
   done: Progress,

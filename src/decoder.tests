@@ -3,7 +3,8 @@ import random
 import ./lengths { Length }
 import ./samples { lengths_of, random_caption, random_lengths }
 
-// The plain decoder. It has only the lengths, and shares nothing with the tables or with Code.
+// The slow model of the decoder. It has only the lengths, and shares nothing with the tables or
+// with Code.
 type Walker { symbols_by_length: List<List<u8>> }
 
 fn Walker.new(lengths: Lengths) -> Walker {

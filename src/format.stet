@@ -56,7 +56,7 @@ pub spec fn is_numbered_pack_of(packed: [u8], sorted: [Exhibit]) -> Bool {
   numbers = numbers_of(sorted)
   is_pack(packed)
     and numbers_in(packed) == numbers
-    and is_pack_of(plain_in(packed), captions_of(sorted))
+    and is_plain_pack_of(plain_in(packed), captions_of(sorted))
     and packed.size <= plain_in(packed).size + 16 + numbering.allowance(numbers) * numbers.size
 }
 
@@ -82,7 +82,7 @@ pub spec fn is_refusal_for(error: PackError, numbers: [Int]) -> Bool {
   }
 }
 
-// The rest of this file is about plain packs.
+// The rest of this file is about plain packs, which have their captions at positions from 0.
 
 // Whether the bytes have a possible header, and an index that agrees with it.
 pub spec fn is_plain_pack(packed: [u8]) -> Bool {
@@ -101,18 +101,18 @@ pub spec fn is_plain_pack(packed: [u8]) -> Bool {
 // Whether the index gives some caption enough bits for that many bytes, which each take at least
 // one.
 pub spec fn could_have_caption_of(packed: [u8], size: Int) -> Bool {
-  size == 0 or any number in 0..count_in(packed) {
-    boundary_in(packed, number + 1) - boundary_in(packed, number) >= size
+  size == 0 or any position in 0..count_in(packed) {
+    boundary_in(packed, position + 1) - boundary_in(packed, position) >= size
   }
 }
 
 // One caption, as a walk of the code one bit at a time finds it, for a buffer of the given size.
-pub spec fn caption_at(packed: [u8], number: Int, buffer_size: Int) -> [u8] fails ReadError {
+pub spec fn caption_at(packed: [u8], position: Int, buffer_size: Int) -> [u8] fails ReadError {
   require is_plain_pack(packed)
 
-  if not (0 <= number < count_in(packed)) { fail :no_such_caption }
-  start = boundary_in(packed, number)
-  end = boundary_in(packed, number + 1)
+  if not (0 <= position < count_in(packed)) { fail :no_such_caption }
+  start = boundary_in(packed, position)
+  end = boundary_in(packed, position + 1)
   if not (start <= end <= bit_count_in(packed)) { fail :out_of_bounds }
 
   longest = longest_in(packed)
@@ -149,8 +149,8 @@ spec fn length_in(packed: [u8], symbol: Int) -> u8 {
 }
 
 // The bit of the coded text at which a caption starts, and the one before it ends.
-pub spec fn boundary_in(packed: [u8], number: Int) -> Int {
-  index.position_in(index_in(packed), bit_count_in(packed), number)
+pub spec fn boundary_in(packed: [u8], position: Int) -> Int {
+  index.position_in(index_in(packed), bit_count_in(packed), position)
 }
 
 pub spec fn coded_in(packed: [u8]) -> [u8] {
@@ -163,18 +163,19 @@ spec fn index_start(packed: [u8]) -> Int {
   min(header_size + bit_count_in(packed).ceil_div(8), packed.size)
 }
 
-// Whether a pack is well formed, and each caption is in it for any buffer that's large enough.
-pub spec fn is_pack_of(packed: [u8], captions: [[u8]]) -> Bool {
+// Whether a plain pack is well formed, and gives each caption to any buffer that's large enough.
+pub spec fn is_plain_pack_of(packed: [u8], captions: [[u8]]) -> Bool {
   is_plain_pack(packed)
     and count_in(packed) == captions.size
     and longest_in(packed) == (captions.map(caption => caption.size).max() else 0)
-    and every number in 0..captions.size {
-      every buffer_size in captions[number].size..=Size.max_items() {
-        caption_at(packed, number, buffer_size) returns text and text == captions[number]
+    and every position in 0..captions.size {
+      every buffer_size in captions[position].size..=Size.max_items() {
+        caption_at(packed, position, buffer_size) returns text and text == captions[position]
       }
     }
 }
 
+// Whether a pack's coded text takes just the bits that its code needs, and that code is the best.
 pub spec fn has_best_code(packed: [u8], text: [u8]) -> Bool {
   bit_count_in(packed) == bit_size(lengths_in(packed), text)
     and is_best_for(lengths_in(packed), text)

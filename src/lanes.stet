@@ -4,7 +4,7 @@
 // guess. A Huffman code that's read from the wrong bit soon falls into step, so a lane starts a
 // little early, warms up, and takes the position that it reaches as its start. The lane before it
 // then runs up to that position. A lane's symbols are only used if the decoding so far has ended
-// exactly at its start, and any gap is decoded plainly. So a bad guess costs time and nothing else.
+// exactly at its start, and any gap is decoded without lanes. So a bad guess only costs time.
 //
 // Each lane reads its own copy of its bits, with a run of ones written at its limit. Those look up
 // an entry that uses no bits, so the lane waits there for the others, with no test for its limit.
@@ -145,7 +145,7 @@ simd fn Decoder.decode_batches(
       if done.at < limit {
         spec (from, had) = (done.at, output[..done.written])
         proof walk_follows(@lengths, bytes, start, [], from, had, end, output.size)
-        done = @decode_plainly(bytes, done, limit, end, edit output)
+        done = @decode_without_lanes(bytes, done, limit, end, edit output)
         proof advances_twice(@lengths, bytes, start, [], from, had, done.at, output[..done.written])
       }
     }

@@ -61,10 +61,9 @@ fn pack_in_parts(captions: [[u8]], bytes_per_part: Size) -> List<u8> {
   spec text = text_of(captions)
   proved require text.size < size_limit, bytes_per_part > 0
   claim never panics
-  claim is_pack_of(result, captions) and bit_count_in(result) == bit_size(lengths_in(result), text)
-  claim is_best_for(lengths_in(result), text) and breaks_ties(lengths_in(result), text)
+  claim is_plain_pack_of(result, captions) and has_best_code(result, text)
 
-  (total, longest) = measure(captions)
+  (total, longest) = sizes_of(captions)
   parts = divide(captions, max(total.ceil_div(bytes_per_part), 1))
   proof parts_are_small(parts)
   part_counts = parallel.filled_by(parts.size, k => count_bytes(parts[k]))
@@ -95,7 +94,7 @@ fn pack_in_parts(captions: [[u8]], bytes_per_part: Size) -> List<u8> {
 }
 
 // Returns the captions' total size, and the size of the longest.
-fn measure(captions: [[u8]]) -> (Size, Size) {
+fn sizes_of(captions: [[u8]]) -> (Size, Size) {
   proved require text_of(captions).size < size_limit
   claim never panics
   claim result.0 == text_of(captions).size and result.1 <= min(result.0, Size.max_items())
@@ -103,9 +102,8 @@ fn measure(captions: [[u8]]) -> (Size, Size) {
   claim every caption in captions { caption.size <= result.1 }
 
   var total = 0, longest = 0
-  for number, caption in captions {
-    invariant total == text_of(captions[..number]).size
-      and 0 <= longest <= min(total, Size.max_items())
+  for at, caption in captions {
+    invariant total == text_of(captions[..at]).size and 0 <= longest <= min(total, Size.max_items())
 
     total += caption.size
     longest = max(longest, caption.size)

@@ -480,34 +480,34 @@ spec fn has_captions(packed: [u8], captions: [[u8]]) -> Bool {
     }
 }
 
-proof fn finds_caption(packed: [u8], captions: [[u8]], number: Int, buffer_size: Int) {
+proof fn finds_caption(packed: [u8], captions: [[u8]], position: Int, buffer_size: Int) {
   require is_plain_pack(packed),
     has_captions(packed, captions),
-    0 <= number < captions.size,
-    captions[number].size <= buffer_size
-  claim caption_at(packed, number, buffer_size) returns text and text == captions[number]
+    0 <= position < captions.size,
+    captions[position].size <= buffer_size
+  claim caption_at(packed, position, buffer_size) returns text and text == captions[position]
 
   code_lengths = lengths_in(packed)
-  (start, end) = (boundary_in(packed, number), boundary_in(packed, number + 1))
+  (start, end) = (boundary_in(packed, position), boundary_in(packed, position + 1))
   unfold has_captions(packed, captions)
   prove bit_count_in(packed) == bit_size(code_lengths, text_of(captions[..captions.size]))
-  prove end == bit_count_in(packed) - bit_size(code_lengths, text_of(captions[number + 1..]))
-  prove start == end - bit_size(code_lengths, captions[number])
+  prove end == bit_count_in(packed) - bit_size(code_lengths, text_of(captions[position + 1..]))
+  prove start == end - bit_size(code_lengths, captions[position])
   walk.spells_each(
     code_lengths,
     coded_in(packed),
     0,
     bit_count_in(packed),
-    text_of(captions[..number + 1]),
-    text_of(captions[number + 1..]),
+    text_of(captions[..position + 1]),
+    text_of(captions[position + 1..]),
   )
   walk.spells_each(
     code_lengths,
     coded_in(packed),
     0,
     end,
-    text_of(captions[..number]),
-    captions[number],
+    text_of(captions[..position]),
+    captions[position],
   )
   walk.walks_whole(
     code_lengths,
@@ -515,18 +515,18 @@ proof fn finds_caption(packed: [u8], captions: [[u8]], number: Int, buffer_size:
     start,
     end,
     min(buffer_size, longest_in(packed)),
-    captions[number],
+    captions[position],
   )
 }
 
 proof fn finds_captions(packed: [u8], captions: [[u8]]) {
   require is_plain_pack(packed), has_captions(packed, captions)
-  claim every number in 0..captions.size {
-    every buffer_size in captions[number].size..=Size.max_items() {
-      caption_at(packed, number, buffer_size) returns text and text == captions[number]
+  claim every position in 0..captions.size {
+    every buffer_size in captions[position].size..=Size.max_items() {
+      caption_at(packed, position, buffer_size) returns text and text == captions[position]
     }
   } by {
-    finds_caption(packed, captions, number, buffer_size)
+    finds_caption(packed, captions, position, buffer_size)
   }
 }
 
@@ -559,23 +559,24 @@ proof fn makes_pack(
   }
 
   prove boundary_in(packed, 0) == 0 and boundary_in(packed, captions.size) == bit_count
-  if captions.find_where(caption => caption.size == longest) is some(number) {
-    takes_a_bit_each(packed[header_size..index_at], captions, code_lengths, number)
-    prove boundary_in(packed, number + 1) - boundary_in(packed, number) >= longest
+  if captions.find_where(caption => caption.size == longest) is some(position) {
+    takes_a_bit_each(packed[header_size..index_at], captions, code_lengths, position)
+    prove boundary_in(packed, position + 1) - boundary_in(packed, position) >= longest
   }
 }
 
 // A caption's codes take at least a bit for each of its bytes.
-proof fn takes_a_bit_each(coded: [u8], captions: [[u8]], code_lengths: Lengths, number: Int) {
+proof fn takes_a_bit_each(coded: [u8], captions: [[u8]], code_lengths: Lengths, position: Int) {
   bit_count = bit_size(code_lengths, text_of(captions))
 
-  require 0 <= number < captions.size, spells(code_lengths, coded, 0, bit_count, text_of(captions))
+  require 0 <= position < captions.size,
+    spells(code_lengths, coded, 0, bit_count, text_of(captions))
 
-  (before, through) = (text_of(captions[..number]), text_of(captions[..number + 1]))
+  (before, through) = (text_of(captions[..position]), text_of(captions[..position + 1]))
   end = bit_size(code_lengths, through)
-  claim end - bit_size(code_lengths, before) >= captions[number].size
+  claim end - bit_size(code_lengths, before) >= captions[position].size
 
-  counting.next_caption(captions, number)
-  walk.spells_each(code_lengths, coded, 0, bit_count, through, text_of(captions[number + 1..]))
-  walk.spells_each(code_lengths, coded, 0, end, before, captions[number])
+  counting.next_caption(captions, position)
+  walk.spells_each(code_lengths, coded, 0, bit_count, through, text_of(captions[position + 1..]))
+  walk.spells_each(code_lengths, coded, 0, end, before, captions[position])
 }

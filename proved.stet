@@ -1,5 +1,8 @@
 // The rules that take several calls to state. Nothing imports this file, and `stet prove` proves
 // it.
+//
+// A rule named `plain_…` is about what `pack` returns, and one named `numbered_…` is about what
+// `pack_numbered` returns. The rest hold for any bytes.
 
 import ./captions {
   Exhibit, Preview, boundary_in, caption_at, caption_in, captions_of, coded_in, is_pack,
@@ -10,9 +13,22 @@ import ./src/lengths { size_limit }
 import ./src/numbering { Numbering }
 import ./src/walk { spells }
 
+// Where a plain pack's header has the longest size and the count of bits, and where it ends. These
+// come from the format in src/layout.stet, and on purpose aren't the code's own constants.
+const longest_at = 12
+const bit_count_at = 20
+const header_size = 156
+
+pub spec fn can_be_packed(exhibits: [Exhibit]) -> Bool {
+  captions.are_faultless(captions.numbers_of(exhibits))
+    and exhibits.sum(exhibit => exhibit.1.size) < size_limit
+}
+
+// ## Reading back
+
 // Every caption reads back as it was packed, into any buffer that it fits in. A read doesn't change
 // the reader, so the order of reads can't matter.
-pub fn reads_back(collection: [[u8]], number: Size, edit buffer: [u8]) -> Size {
+pub fn plain_reads_back(collection: [[u8]], number: Size, edit buffer: [u8]) -> Size {
   require collection.sum(caption => caption.size) < size_limit
   require number < collection.size, collection[number].size <= buffer.size
   claim never panics
@@ -25,13 +41,29 @@ pub fn reads_back(collection: [[u8]], number: Size, edit buffer: [u8]) -> Size {
   read_known(packed, number, edit buffer, proof_only(collection[number]))
 }
 
-proof fn reads_by_position(packed: [u8], number: Int, buffer_size: Int, caption: [u8]) {
-  require is_plain_pack(packed)
-  require caption_at(packed, number, buffer_size) returns text and text == caption
-  claim is_pack(packed)
-  claim caption_in(packed, number, buffer_size) returns text and text == caption
+pub fn numbered_reads_back(exhibits: [Exhibit], which: Size, edit buffer: [u8]) -> Size {
+  proved require can_be_packed(exhibits)
+  require which < exhibits.size, exhibits[which].1.size <= buffer.size
+  claim never panics
+  claim terminates
+  claim succeeds and result == exhibits[which].1.size
+  claim buffer == exhibits[which].1 + (old buffer)[exhibits[which].1.size..]
 
-  prove numbers_in(packed)[number] == number
+  (number, caption) = exhibits[which]
+  packed = captions.pack_numbered(exhibits)
+  read_known(packed, number, edit buffer, proof_only(caption))
+}
+
+// Every other number is "no such caption", and leaves the buffer alone.
+pub fn numbered_reads_no_other(exhibits: [Exhibit], number: Int, edit buffer: [u8]) -> Bool {
+  proved require can_be_packed(exhibits), every exhibit in exhibits { exhibit.0 != number }
+  claim succeeds and result and buffer == old buffer
+
+  packed = captions.pack_numbered(exhibits)
+  prove not numbers_in(packed).has(number)
+  reader = captions.open(packed)
+  _ = reader.read(number, edit buffer) catch error { return error is :no_such_caption }
+  false
 }
 
 // Opens a pack, and reads a caption that it's known to have.
@@ -46,8 +78,19 @@ fn read_known(packed: [u8], number: Int, edit buffer: [u8], caption: ProofOnly<[
   captions.open(packed).read(number, edit buffer)
 }
 
+proof fn reads_by_position(packed: [u8], number: Int, buffer_size: Int, caption: [u8]) {
+  require is_plain_pack(packed)
+  require caption_at(packed, number, buffer_size) returns text and text == caption
+  claim is_pack(packed)
+  claim caption_in(packed, number, buffer_size) returns text and text == caption
+
+  prove numbers_in(packed)[number] == number
+}
+
+// ## A reader's sizes
+
 // A reader knows how many captions were packed, and how large a buffer they need.
-pub fn knows_sizes(collection: [[u8]]) -> (Size, Size) {
+pub fn plain_knows_sizes(collection: [[u8]]) -> (Size, Size) {
   require collection.sum(caption => caption.size) < size_limit
   claim succeeds and result.0 == collection.size
   claim succeeds and result.1 == (collection.map(caption => caption.size).max() else 0)
@@ -57,40 +100,28 @@ pub fn knows_sizes(collection: [[u8]]) -> (Size, Size) {
   (reader.count, reader.longest)
 }
 
-// Each exhibit reads back by its own number.
-pub fn reads_exhibit(exhibits: [Exhibit], which: Size, edit buffer: [u8]) -> Size {
+pub fn numbered_knows_sizes(exhibits: [Exhibit]) -> (Size, Size) {
   proved require can_be_packed(exhibits)
-  require which < exhibits.size, exhibits[which].1.size <= buffer.size
-  claim never panics
-  claim terminates
-  claim succeeds and result == exhibits[which].1.size
-  claim buffer == exhibits[which].1 + (old buffer)[exhibits[which].1.size..]
-
-  (number, caption) = exhibits[which]
-  packed = captions.pack_numbered(exhibits)
-  read_known(packed, number, edit buffer, proof_only(caption))
-}
-
-pub spec fn can_be_packed(exhibits: [Exhibit]) -> Bool {
-  captions.are_faultless(captions.numbers_of(exhibits))
-    and exhibits.sum(exhibit => exhibit.1.size) < size_limit
-}
-
-// Every other number is "no such caption", and leaves the buffer alone.
-pub fn reads_no_other(exhibits: [Exhibit], number: Int, edit buffer: [u8]) -> Bool {
-  proved require can_be_packed(exhibits), every exhibit in exhibits { exhibit.0 != number }
-  claim succeeds and result and buffer == old buffer
+  claim succeeds and result.0 == exhibits.size
+  claim succeeds and result.1 == (exhibits.map(exhibit => exhibit.1.size).max() else 0)
 
   packed = captions.pack_numbered(exhibits)
-  prove not numbers_in(packed).has(number)
+  proof same_longest(captions.in_number_order(exhibits), exhibits)
   reader = captions.open(packed)
-  _ = reader.read(number, edit buffer) catch error { return error is :no_such_caption }
-  false
+  (reader.count, reader.longest)
 }
+
+proof fn same_longest(sorted: [Exhibit], exhibits: [Exhibit]) {
+  require is_permutation(sorted, exhibits)
+  claim captions_of(sorted).map(caption => caption.size).max()
+    == exhibits.map(exhibit => exhibit.1.size).max()
+}
+
+// ## Too small a buffer
 
 // A caption that doesn't fit is "buffer too small", and leaves the buffer alone. It's never taken
 // for damage, which may write to the buffer.
-pub fn refuses_long_caption(collection: [[u8]], number: Size, edit buffer: [u8]) -> Bool {
+pub fn plain_refuses_small_buffer(collection: [[u8]], number: Size, edit buffer: [u8]) -> Bool {
   require collection.sum(caption => caption.size) < size_limit
   require number < collection.size, collection[number].size > buffer.size
   claim succeeds and result and buffer == old buffer
@@ -101,7 +132,7 @@ pub fn refuses_long_caption(collection: [[u8]], number: Size, edit buffer: [u8])
   refuse_known(packed, number, edit buffer, proof_only(collection[number]))
 }
 
-pub fn refuses_long_exhibit(exhibits: [Exhibit], which: Size, edit buffer: [u8]) -> Bool {
+pub fn numbered_refuses_small_buffer(exhibits: [Exhibit], which: Size, edit buffer: [u8]) -> Bool {
   proved require can_be_packed(exhibits)
   require which < exhibits.size, exhibits[which].1.size > buffer.size
   claim succeeds and result and buffer == old buffer
@@ -131,9 +162,11 @@ fn refuse_known(packed: [u8], number: Int, edit buffer: [u8], caption: ProofOnly
   false
 }
 
+// ## Previews
+
 // A preview is the start of the caption that was packed, in a buffer of any size. It says that
 // there's more exactly when some was left out, which is only when the caption doesn't fit.
-pub fn previews_caption(collection: [[u8]], number: Size, edit buffer: [u8]) -> Preview {
+pub fn plain_previews_start(collection: [[u8]], number: Size, edit buffer: [u8]) -> Preview {
   require collection.sum(caption => caption.size) < size_limit, number < collection.size
   spec whole = collection[number]
   claim succeeds and is_preview_of(whole, result, old buffer, buffer)
@@ -145,7 +178,7 @@ pub fn previews_caption(collection: [[u8]], number: Size, edit buffer: [u8]) -> 
   preview_known(packed, number, edit buffer, proof_only(collection[number]))
 }
 
-pub fn previews_exhibit(exhibits: [Exhibit], which: Size, edit buffer: [u8]) -> Preview {
+pub fn numbered_previews_start(exhibits: [Exhibit], which: Size, edit buffer: [u8]) -> Preview {
   proved require can_be_packed(exhibits)
   require which < exhibits.size
   spec whole = exhibits[which].1
@@ -173,25 +206,10 @@ fn preview_known(
   captions.open(packed).preview(number, edit buffer)
 }
 
-pub fn numbered_knows_sizes(exhibits: [Exhibit]) -> (Size, Size) {
-  proved require can_be_packed(exhibits)
-  claim succeeds and result.0 == exhibits.size
-  claim succeeds and result.1 == (exhibits.map(exhibit => exhibit.1.size).max() else 0)
-
-  packed = captions.pack_numbered(exhibits)
-  proof same_longest(captions.in_number_order(exhibits), exhibits)
-  reader = captions.open(packed)
-  (reader.count, reader.longest)
-}
-
-proof fn same_longest(sorted: [Exhibit], exhibits: [Exhibit]) {
-  require is_permutation(sorted, exhibits)
-  claim captions_of(sorted).map(caption => caption.size).max()
-    == exhibits.map(exhibit => exhibit.1.size).max()
-}
+// ## The order of the exhibits
 
 // The same exhibits, in any order, give the same bytes.
-pub fn ignores_order(exhibits: [Exhibit], shuffled: [Exhibit]) -> Bool {
+pub fn numbered_ignores_order(exhibits: [Exhibit], shuffled: [Exhibit]) -> Bool {
   proved require is_permutation(exhibits, shuffled)
   claim if succeeds { result }
 
@@ -216,9 +234,11 @@ proof fn sole_order(a: [Exhibit], b: [Exhibit]) {
   claim a == b
 }
 
+// ## Damage to the longest size
+
 // Whatever the header's longest size is changed to, a guide isn't asked for a buffer of more than
 // 15 times the size that it needs, however many captions there are.
-pub fn asks_for_little(collection: [[u8]], damaged_size: u64) -> Size {
+pub fn plain_asks_for_little(collection: [[u8]], damaged_size: u64) -> Size {
   require collection.sum(caption => caption.size) < size_limit
   spec longest = collection.map(caption => caption.size).max() else 0
   claim if succeeds { result <= 15 * longest }
@@ -242,14 +262,14 @@ fn open_with_longest(take packed: List<u8>, damaged_size: u64, collection: [[u8]
   claim if succeeds { result <= 15 * longest }
 
   spec (intact, plain) = (packed, plain_in(packed))
-  prove every number in 0..collection.size {
-    boundary_in(plain, number + 1) - boundary_in(plain, number) <= 15 * longest
+  prove every position in 0..collection.size {
+    boundary_in(plain, position + 1) - boundary_in(plain, position) <= 15 * longest
   } by {
-    takes_few_bits(plain, number, collection[number])
+    takes_few_bits(plain, position, collection[position])
   }
 
   plain_at = if packed.starts_with("PCN1") { 4 + Numbering.open(packed[4..]).1 } else { 0 }
-  packed.store_be64(plain_at + 12, damaged_size)
+  packed.store_be64(plain_at + longest_at, damaged_size)
   proof {
     same_numbers(intact, packed)
     same_boundaries(plain, plain_in(packed))
@@ -258,11 +278,11 @@ fn open_with_longest(take packed: List<u8>, damaged_size: u64, collection: [[u8]
   captions.open(packed).longest
 }
 
-proof fn takes_few_bits(packed: [u8], number: Int, caption: [u8]) {
+proof fn takes_few_bits(packed: [u8], position: Int, caption: [u8]) {
   require is_plain_pack(packed)
-  require caption_at(packed, number, caption.size) returns text and text == caption
+  require caption_at(packed, position, caption.size) returns text and text == caption
 
-  (start, end) = (boundary_in(packed, number), boundary_in(packed, number + 1))
+  (start, end) = (boundary_in(packed, position), boundary_in(packed, position + 1))
   claim end - start <= 15 * caption.size
 
   room = min(caption.size, captions.longest_in(packed))
@@ -270,10 +290,13 @@ proof fn takes_few_bits(packed: [u8], number: Int, caption: [u8]) {
 }
 
 proof fn same_boundaries(a: [u8], b: [u8]) {
-  require a.size == b.size, a.size >= 156, a[..12] == b[..12], a[20..] == b[20..]
+  require a.size == b.size, a.size >= header_size
+  require a[..longest_at] == b[..longest_at], a[bit_count_at..] == b[bit_count_at..]
   claim captions.count_in(a) == captions.count_in(b)
-  claim every number: Int { boundary_in(a, number) == boundary_in(b, number) }
+  claim every position: Int { boundary_in(a, position) == boundary_in(b, position) }
 }
+
+// ## A caption's own bits
 
 // However damaged a pack is, a read never gives text whose codes aren't exactly the bits between
 // the caption's bounds.
@@ -343,7 +366,7 @@ proof fn same_numbers(packed: [u8], damaged: [u8]) {
   plain_at = packed.size - plain_in(packed).size
 
   require is_pack(packed), damaged.size == packed.size
-  require every i in 0..plain_at + 12 { damaged[i] == packed[i] }
+  require every i in 0..plain_at + longest_at { damaged[i] == packed[i] }
 
   claim plain_in(damaged) == damaged[plain_at..] and numbers_in(damaged) == numbers_in(packed)
   claim is_pack(damaged) == is_plain_pack(plain_in(damaged))
@@ -355,25 +378,25 @@ proof fn same_numbers(packed: [u8], damaged: [u8]) {
 proof fn still_opens(packed: [u8], damaged: [u8]) {
   require is_plain_pack(packed), differ_only_in_text(packed, damaged)
   claim is_plain_pack(damaged) and lengths_in(damaged) == lengths_in(packed)
-  claim every i in 0..156 { packed[i] == damaged[i] }
+  claim every i in 0..header_size { packed[i] == damaged[i] }
 
   prove lengths_in(damaged) == lengths_in(packed)
 }
 
-proof fn reads_own_bits(packed: [u8], damaged: [u8], number: Int, buffer_size: Int) {
+proof fn reads_own_bits(packed: [u8], damaged: [u8], position: Int, buffer_size: Int) {
   require is_plain_pack(packed), differ_only_in_text(packed, damaged)
 
-  (start, end) = (boundary_in(packed, number), boundary_in(packed, number + 1))
+  (start, end) = (boundary_in(packed, position), boundary_in(packed, position + 1))
 
   require same_bits(coded_in(packed), start, end, coded_in(damaged), 0)
 
   claim is_plain_pack(damaged)
-  claim if caption_at(packed, number, buffer_size) returns text {
-    caption_at(damaged, number, buffer_size) returns same and same == text
+  claim if caption_at(packed, position, buffer_size) returns text {
+    caption_at(damaged, position, buffer_size) returns same and same == text
   }
 
-  claim if caption_at(packed, number, buffer_size) fails error {
-    caption_at(damaged, number, buffer_size) fails same and same == error
+  claim if caption_at(packed, position, buffer_size) fails error {
+    caption_at(damaged, position, buffer_size) fails same and same == error
   }
 
   still_opens(packed, damaged)
@@ -390,12 +413,14 @@ proof fn reads_own_bits(packed: [u8], damaged: [u8], number: Int, buffer_size: I
 
 // Whether two packs have the same header and the same index.
 spec fn differ_only_in_text(a: [u8], b: [u8]) -> Bool {
-  index_at = 156 + coded_in(a).size
+  index_at = header_size + coded_in(a).size
   index_at <= a.size
     and a.size == b.size
-    and a[..156] == b[..156]
+    and a[..header_size] == b[..header_size]
     and a[index_at..] == b[index_at..]
 }
+
+// ## Stepping
 
 // In any pack that opens, however damaged, there are just `count` exhibit numbers, which rise. They
 // are in range, though a plain list's have no upper limit.
@@ -450,22 +475,6 @@ pub fn steps_down(packed: [u8], earlier_steps: Size) -> Int? {
   reader.previous(at)
 }
 
-proof fn next_in_line(found: Int?, start: Int, numbers: [Int], passed: Int) {
-  require numbering.are_rising(numbers), numbering.is_next(found, start, numbers)
-  require 0 <= passed <= numbers.size
-  require passed == 0 or numbers[passed - 1] <= start
-  require passed == numbers.size or numbers[passed] > start
-  claim found == numbers.get(passed)
-}
-
-proof fn previous_in_line(found: Int?, start: Int, numbers: [Int], left: Int) {
-  require numbering.are_rising(numbers), numbering.is_previous(found, start, numbers)
-  require 0 <= left <= numbers.size
-  require left == 0 or numbers[left - 1] < start
-  require left == numbers.size or numbers[left] >= start
-  claim found == numbers.get(left - 1)
-}
-
 // In any pack that opens, an arrow key never leads a visitor to "no such caption", and never passes
 // a number that they could have keyed in.
 pub fn arrows_agree_with_keys(packed: [u8], start: Int, keyed: Int, edit buffer: [u8]) -> Bool {
@@ -481,4 +490,20 @@ pub fn arrows_agree_with_keys(packed: [u8], start: Int, keyed: Int, edit buffer:
   }
 
   not is_passed_going_up and not is_passed_going_down
+}
+
+proof fn next_in_line(found: Int?, start: Int, numbers: [Int], passed: Int) {
+  require numbering.are_rising(numbers), numbering.is_next(found, start, numbers)
+  require 0 <= passed <= numbers.size
+  require passed == 0 or numbers[passed - 1] <= start
+  require passed == numbers.size or numbers[passed] > start
+  claim found == numbers.get(passed)
+}
+
+proof fn previous_in_line(found: Int?, start: Int, numbers: [Int], left: Int) {
+  require numbering.are_rising(numbers), numbering.is_previous(found, start, numbers)
+  require 0 <= left <= numbers.size
+  require left == 0 or numbers[left - 1] < start
+  require left == numbers.size or numbers[left] >= start
+  claim found == numbers.get(left - 1)
 }

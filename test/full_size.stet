@@ -1,8 +1,5 @@
-// Packs 100,000 captions of about 300 bytes each, reads them all back in a shuffled order, and
-// prints how long that took. It fails if any caption differs, if that took too long, or if a pack
-// isn't the one that the first version of this package wrote. It also packs them under scattered
-// exhibit numbers, and steps through those to read or preview each. Last, it tries buffers that
-// each caption only just fits in, or just doesn't.
+// Runs 100,000 captions of about 300 bytes each through the public calls, and prints how long each
+// job took. It fails if any answer is wrong, or if a job takes too long.
 
 import captions
 import codec
@@ -26,6 +23,28 @@ Failure is Shown {
   fn text(self) -> Text { @problem }
 }
 
+// Times a job, whose stages together have to stay within the limit.
+type Job { name: Text, started: MonotonicTime, stage_started: MonotonicTime }
+
+fn Job.start(name: Str) -> Job {
+  now = Clock.monotonic()
+  Job { name, started: now, stage_started: now }
+}
+
+fn Job.end_stage(edit self, stage: Str) {
+  now = Clock.monotonic()
+  Console.print("{@name}: {stage} in {(now - @stage_started).ms()} ms")
+  if now - @started > time_limit { fail @failure("took more than {time_limit}") }
+  @stage_started = now
+}
+
+fn Job.failure(self, problem: Str) -> Failure { Failure { problem: "{@name}: {problem}" } }
+
+fn print_sizes(name: Str, collection: [List<u8>], packed: [u8]) {
+  total = collection.sum(caption => caption.size)
+  Console.print("{name}: {total.with_commas()} bytes became {packed.size.with_commas()}")
+}
+
 fn invented_prose(edit rng: random.Rng, words: [Str]) -> List<u8> {
   var caption = List<u8>()
   size = if rng.below(100) == 0 { 0 } else { rng.between(50, 550) }
@@ -39,73 +58,65 @@ fn invented_prose(edit rng: random.Rng, words: [Str]) -> List<u8> {
   caption
 }
 
-// The fingerprint is the start of the pack's SHA-256.
-fn measure(name: Str, fingerprint: Str, collection: [List<u8>]) {
+// Packs a plain list, and reads it back in a shuffled order. The fingerprint is the start of the
+// SHA-256 of the pack that the first version of this package wrote.
+fn check_plain_list(name: Str, fingerprint: Str, collection: [List<u8>]) {
   var order = List.filled_by(collection.size, number => number), rng = random.new(2)
   rng.shuffle(edit order)
 
-  start = Clock.monotonic()
+  var job = Job.start(name)
   packed = captions.pack(collection.map(caption => caption[..]))
-  packed_at = Clock.monotonic()
+  job.end_stage("packed")
 
   reader = captions.open(packed)
   var buffer = List.filled(reader.longest, u8(0))
   for number in order {
     size = reader.read(number, edit buffer)
     if buffer[..size] != collection[number] {
-      fail Failure { problem: "{name}: caption {number} didn't read back" }
+      fail job.failure("caption {number} didn't read back")
     }
   }
 
-  end = Clock.monotonic()
-  total = collection.sum(caption => caption.size)
-  Console.print("{name}: {total.with_commas()} bytes became {packed.size.with_commas()}")
-  Console.print("  packed in {(packed_at - start).ms()} ms, read in {(end - packed_at).ms()} ms")
-  if end - start > time_limit {
-    fail Failure { problem: "{name}: took more than {time_limit}" }
-  }
+  job.end_stage("read")
+  print_sizes(name, collection, packed)
 
   digest = codec.hex(sha256.sha256(packed))
-  if not digest.starts_with(fingerprint) {
-    fail Failure { problem: "{name}: the pack has changed, to {digest}" }
-  }
+  if not digest.starts_with(fingerprint) { fail job.failure("the pack has changed, to {digest}") }
 }
 
 fn scattered_number(position: Int) -> Int { 9973 * position + position % 7 }
 
-fn measure_numbered(collection: [List<u8>]) {
-  var exhibits = List.filled_by(collection.size, at => (scattered_number(at), collection[at][..]))
-  var rng = random.new(2)
+fn scattered_exhibits(collection: [List<u8>]) -> List<captions.Exhibit> {
+  List.filled_by(collection.size, at => (scattered_number(at), collection[at][..]))
+}
+
+// Packs shuffled exhibits, and steps through them in order to read each.
+fn check_numbered(collection: [List<u8>]) {
+  var exhibits = scattered_exhibits(collection), rng = random.new(2)
   rng.shuffle(edit exhibits)
 
-  start = Clock.monotonic()
+  var job = Job.start("numbered")
   packed = captions.pack_numbered(exhibits)
-  packed_at = Clock.monotonic()
+  job.end_stage("packed")
 
   reader = captions.open(packed)
   var buffer = List.filled(reader.longest, u8(0)), number = -1
   for position, caption in collection {
     if reader.next(number) != scattered_number(position) {
-      fail Failure { problem: "numbered: the step up from {number} is wrong" }
+      fail job.failure("the step up from {number} is wrong")
     }
 
     number = scattered_number(position)
     size = reader.read(number, edit buffer)
-    if buffer[..size] != caption {
-      fail Failure { problem: "numbered: caption {number} didn't read back" }
-    }
+    if buffer[..size] != caption { fail job.failure("caption {number} didn't read back") }
   }
 
   if number != 997_290_031 or reader.next(number) is not none {
-    fail Failure { problem: "numbered: the steps don't end at the last exhibit" }
+    fail job.failure("the steps don't end at the last exhibit")
   }
 
-  end = Clock.monotonic()
-  Console.print("numbered: the same captions became {packed.size.with_commas()}")
-  Console.print("  packed in {(packed_at - start).ms()} ms, read in {(end - packed_at).ms()} ms")
-  if end - start > time_limit {
-    fail Failure { problem: "numbered: took more than {time_limit}" }
-  }
+  job.end_stage("read")
+  print_sizes(job.name, collection, packed)
 }
 
 // Prose is either empty or longer than a line, so a few captions are cut to sizes around a line's.
@@ -116,34 +127,27 @@ fn ascii_captions(prose: [List<u8>]) -> List<List<u8>> {
   })
 }
 
-fn measure_previews(collection: [List<u8>]) {
-  exhibits = List.filled_by(collection.size, at => (scattered_number(at), collection[at][..]))
+// Steps through numbered exhibits, and previews each in a line of 32 bytes.
+fn check_previews(collection: [List<u8>]) {
+  exhibits = scattered_exhibits(collection)
 
-  start = Clock.monotonic()
+  var job = Job.start("previews")
   packed = captions.pack_numbered(exhibits)
-  packed_at = Clock.monotonic()
+  job.end_stage("packed")
 
   reader = captions.open(packed)
   var line = [u8(0); 32], number = -1
   for caption in collection {
-    number = reader.next(number) else fail Failure { problem: "previews: no step from {number}" }
+    number = reader.next(number) else fail job.failure("no step from {number}")
     preview = reader.preview(number, edit line)
     if line[..preview.size] != caption.first_items(32) or preview.has_more != (caption.size > 32) {
-      fail Failure { problem: "previews: caption {number} has the wrong preview" }
+      fail job.failure("caption {number} has the wrong preview")
     }
   }
 
-  if reader.next(number) is not none {
-    fail Failure { problem: "previews: the steps don't end at the last exhibit" }
-  }
-
-  end = Clock.monotonic()
-  total = collection.sum(caption => caption.size)
-  Console.print("previews: {total.with_commas()} bytes became {packed.size.with_commas()}")
-  Console.print("  packed in {(packed_at - start).ms()} ms, shown in {(end - packed_at).ms()} ms")
-  if end - start > time_limit {
-    fail Failure { problem: "previews: took more than {time_limit}" }
-  }
+  if reader.next(number) is not none { fail job.failure("the steps don't end at the last exhibit") }
+  job.end_stage("previewed")
+  print_sizes(job.name, collection, packed)
 }
 
 fn is_too_small(reader: captions.Reader, number: Int, edit buffer: [u8]) -> Bool {
@@ -151,63 +155,65 @@ fn is_too_small(reader: captions.Reader, number: Int, edit buffer: [u8]) -> Bool
   false
 }
 
-// These are the slowest buffers, since a caption is gone through to its end before it's written.
-fn measure_tight_buffers(name: Str, collection: [List<u8>]) {
+// Tries buffers that each caption just doesn't fit in, or only just does. These are the slowest,
+// since a caption is gone through to its end before it's written. Each round has the whole limit.
+fn check_tight_buffers(name: Str, collection: [List<u8>]) {
   packed = captions.pack(collection.map(caption => caption[..]))
   reader = captions.open(packed)
   dots = List.filled(reader.longest, u8('.'))
   var buffer = copy dots
 
-  start = Clock.monotonic()
+  var job = Job.start("{name}, a byte short")
   for number, caption in collection {
     if caption.is_empty() { continue }
     is_refused = is_too_small(reader, number, edit buffer[..caption.size - 1])
     if not is_refused or buffer[..caption.size] != dots[..caption.size] {
-      fail Failure { problem: "{name}: caption {number} wasn't refused cleanly" }
+      fail job.failure("caption {number} wasn't refused cleanly")
     }
   }
 
-  refused_at = Clock.monotonic()
+  job.end_stage("refused")
+
+  job = Job.start("{name}, just fitting")
   for number, caption in collection {
     size = reader.read(number, edit buffer[..caption.size])
-    if buffer[..size] != caption {
-      fail Failure { problem: "{name}: caption {number} didn't read back" }
-    }
-
+    if buffer[..size] != caption { fail job.failure("caption {number} didn't read back") }
     buffer[..size].fill('.')
   }
 
-  read_at = Clock.monotonic()
+  job.end_stage("read")
+
+  job = Job.start("{name}, just fitting")
   for number, caption in collection {
     preview = reader.preview(number, edit buffer[..caption.size])
     if buffer[..preview.size] != caption or preview.has_more {
-      fail Failure { problem: "{name}: caption {number} has the wrong preview" }
+      fail job.failure("caption {number} has the wrong preview")
     }
   }
 
-  (refusing, reading, showing) =
-    (refused_at - start, read_at - refused_at, Clock.monotonic() - read_at)
-  Console.print("{name}, in tight buffers:")
-  Console.print(
-    "  refused in {refusing.ms()} ms, read in {reading.ms()} ms, shown in {showing.ms()} ms"
-  )
-  if max(refusing, max(reading, showing)) > time_limit {
-    fail Failure { problem: "{name}: tight buffers took more than {time_limit}" }
-  }
+  job.end_stage("previewed")
 }
 
 fn main() {
   var rng = random.new(1)
   words = vocabulary.words().list()
   prose = List.filled_by(caption_count, _ => invented_prose(edit rng, words))
-  measure("prose", "70a881eb675bd0ee", prose)
-  measure_numbered(prose)
-  measure_previews(ascii_captions(prose))
-  measure("random bytes", "31f393dd303ab55b", List.filled_by(caption_count, _ => rng.bytes(300)))
-  measure("one symbol", "4b3ffac399c09150", List.filled(caption_count, List.filled(300, u8('a'))))
+  check_plain_list("prose", "70a881eb675bd0ee", prose)
+  check_numbered(prose)
+  check_previews(ascii_captions(prose))
+  check_plain_list(
+    "random bytes",
+    "31f393dd303ab55b",
+    List.filled_by(caption_count, _ => rng.bytes(300)),
+  )
+  check_plain_list(
+    "one symbol",
+    "4b3ffac399c09150",
+    List.filled(caption_count, List.filled(300, u8('a'))),
+  )
 
   huge = [rng.bytes(300 * caption_count)]
-  measure("one huge caption", "709c627fb87e6bb1", huge)
-  measure_tight_buffers("prose", prose)
-  measure_tight_buffers("one huge caption", huge)
+  check_plain_list("one huge caption", "709c627fb87e6bb1", huge)
+  check_tight_buffers("prose", prose)
+  check_tight_buffers("one huge caption", huge)
 }

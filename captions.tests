@@ -112,16 +112,16 @@ fn model_pack(captions: [[u8]]) -> List<u8> {
   }
 
   shared_code = Code(best_lengths(counts))
-  var writer = bits.Writer([], 0), boundaries: List<Position> = [0]
+  var writer = bits.Writer(0), boundaries: List<Position> = [0]
   for caption in captions {
     for byte in caption {
       writer.put(shared_code.words[byte], shared_code.lengths[byte])
     }
 
-    boundaries.push(writer.bit_position())
+    boundaries.push(writer.position)
   }
 
-  bit_count = writer.bit_position()
+  bit_count = writer.position
   longest = captions.map(caption => caption.size).max() else 0
   var packed = copy "PCC1".bytes
   for number in [captions.size, longest, bit_count] { packed.put_be64(u64(number)) }

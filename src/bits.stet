@@ -58,7 +58,7 @@ pub fn field(bytes: [u8], at: Int, width: Width) -> Size {
   Int(peek(bytes, at) >> (64 - width))
 }
 
-// Appends fields to some bytes. It only has to grow if it's given more bits than it expected.
+// Writes fields end to end. It only has to grow if it's given more bits than it expected.
 pub type Writer {
   pub readonly bytes: List<u8>,
   pub readonly position: Int,  // In bits, from the start of the bytes.
@@ -66,17 +66,12 @@ pub type Writer {
 } where position >= 0
   claim is_stored(@bytes, @position, @recent)
 
-pub fn Writer.new(take bytes: List<u8>, expected_bits: Size) -> Writer {
-  claim result.position == 8 * bytes.size
-
-  position = 8 * bytes.size
+pub fn Writer.new(expected_bits: Size) -> Writer {
+  claim result.position == 0
 
   // Each field is stored as a whole word, so the last needs some bytes to spare.
-  bytes.grow_by(expected_bits / 8 + 8, 0)
-  Writer { bytes, position }
+  Writer { bytes: List.filled(expected_bits / 8 + 8, u8(0)), position: 0 }
 }
-
-pub fn Writer.bit_position(self) -> Int { @position }
 
 pub inline fn Writer.put(edit self, value: u64, width: Width) {
   require value >> width == 0

@@ -1,17 +1,18 @@
 import ./samples { bytes_of }
 
 test "fields, worked by hand" {
-  var writer = Writer([0xff], 11)
+  var writer = Writer(19)
+  writer.put(0xff, 8)
   writer.put(0b101, 3)
   writer.put(0b0000_1111, 8)
-  expect writer.bit_position() == 19
+  expect writer.position == 19
   expect writer.finish() == [0xff, 0b101_00001, 0b111_00000]
-  expect Writer([], 0).finish().is_empty()
+  expect Writer(0).finish().is_empty()
 }
 
 test "fields are laid out highest bit first, and read back" (drawn: List<(u64, Width)>) {
   fields = drawn.map(((number, width)) => (number % (u64(1) << width), width))
-  var writer = Writer([], fields.sum(((_, width)) => width)), spelled = ""
+  var writer = Writer(fields.sum(((_, width)) => width)), spelled = ""
   for (value, width) in fields {
     writer.put(value, width)
     spelled.add(value.to_radix(2, width))
@@ -28,7 +29,7 @@ test "fields are laid out highest bit first, and read back" (drawn: List<(u64, W
 }
 
 test "a writer takes more bits than it expected" {
-  var writer = Writer([], 0)
+  var writer = Writer(0)
   for byte in 0..20 { writer.put(u64(byte), 8) }
   expect writer.finish() == List.filled_by(20, byte => u8(byte))
 }

@@ -85,10 +85,10 @@ fn expect_every_entry(lengths: Lengths) {
 
 // Returns the bytes of a caption that starts at a given bit, and the bit at which it ends.
 fn encoded(code: Code, caption: [u8], start: Size) -> (List<u8>, Int) {
-  var writer = bits.Writer([], start + max_length * caption.size)
+  var writer = bits.Writer(start + max_length * caption.size)
   for _ in 0..start { writer.put(1, 1) }
   for byte in caption { writer.put(code.words[byte], code.lengths[byte]) }
-  end = writer.bit_position()
+  end = writer.position
   (writer.finish(), end)
 }
 

@@ -17,7 +17,7 @@ type Entry = u32
 const max_entry_width = 24
 
 // The entry for a pair that's too wide, or for a byte that has no code. No field is this wide, so
-// the pair is written a byte at a time, and the byte causes a panic.
+// the pair is written a byte at a time. It's proved that every byte to be written has a code.
 const unwritable: Entry = max_width + 1
 
 // The table of pairs is indexed by two bytes, first lowest. It's empty for a small collection.

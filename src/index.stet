@@ -59,7 +59,7 @@ fn blocks_of(positions: [Position], widths: Widths) -> List<u8> {
   claim never panics
   claim are_blocks(result, widths, positions)
 
-  var writer = bits.Writer([], widths.bit_count(positions.size))
+  var writer = bits.Writer(widths.bit_count(positions.size))
   for number, position in positions {
     invariant writer.position == bits_for(number, widths)
 

@@ -81,21 +81,10 @@ pub proof fn same_number(a: [u8], at: Int, width: Int, b: [u8], further: Int) {
   if width > 0 { same_number(a, at, width - 1, b, further) }
 }
 
-pub proof fn same_bytes(a: [u8], start: Int, end: Int, b: [u8], further: Int) {
-  require 0 <= start <= end <= a.size, 0 <= start + further, end + further <= b.size
-  require every i in start..end { a[i] == b[i + further] }
-  claim same_bits(a, 8 * start, 8 * end, b, 8 * further)
-}
-
 pub proof fn bits_of_number(a: [u8], b: [u8], at: Int, width: Int) {
   require number_at(a, at, width) == number_at(b, at, width)
   decreases max(width, 0)
   claim same_bits(a, at, at + width, b, 0)
 
   if width > 0 { bits_of_number(a, b, at, width - 1) }
-}
-
-pub proof fn same_byte(a: [u8], b: [u8], index: Int) {
-  require 0 <= index < min(a.size, b.size), same_bits(a, 8 * index, 8 * index + 8, b, 0)
-  claim a[index] == b[index]
 }

@@ -1,8 +1,9 @@
 # Pocket Caption Coder
 
-A Stet package that packs a collection of captions under one shared Huffman code, and reads back any one of them without touching the rest. Its decoding tables take 3,616 bytes, and opening a pack, reading or previewing a caption and stepping to another allocate nothing.
+When a museum's visitor keys in an exhibit number, the audio guide has to fetch that exhibit's caption from a very small memory. This Stet package does that job. Ahead of time, you pack all of a gallery's captions into one compact list of bytes, under a Huffman code that they share. The guide then reads any one caption from that pack without touching the rest, and without allocating any memory.
 
-Add it to a program with `stet add PATH/TO/THIS/FOLDER museum/captions`, and then:
+## An example
+Add the package to your program with `stet add PATH/TO/THIS/FOLDER museum/captions`. This program then packs a gallery, reads one caption and previews another.
 
 ```stet
 import museum/captions
@@ -27,37 +28,55 @@ fn main() {
 }
 ```
 
-| Call | What it does |
-|-|-|
-| `pack_numbered(exhibits)` | Packs pairs of an exhibit number, from 0 to 999,999,999, and a caption, which can be any bytes. The same pairs give the same bytes in any order. It fails with a `PackError`: `out_of_range(number)` or `given_twice(number)` for the lowest faulty number, or else `too_large` if the captions come to 2^52 bytes or more. |
-| `pack(captions)` | Packs a plain list, in which a caption's exhibit number is its position, from 0. For a list of Texts, pass `texts.map(text => text.bytes)`. A large collection is packed on all cores, in runs of at least 256 captions, and to the same bytes as on one. The captions have to come to fewer than 2^52 bytes, and checking that gives your call a warning, which `// allow(slow-guard): why` silences. |
-| `open(packed)` | Returns a `Reader` for either kind of pack, which borrows the bytes. It fails with an `OpenError` if the exhibit numbers, the header, the code lengths or the pack's size is impossible. |
-| `reader.count`, `reader.longest` | How many exhibits there are, and the size of a buffer that holds any of their captions. |
-| `reader.read(number, edit buffer)` | Decodes an exhibit's caption into the buffer, and returns its size. It fails with a `ReadError` for an unknown number, too small a buffer, or a caption that runs past its bounds or has bits that aren't a code. An unknown number or too small a buffer leaves the whole buffer alone, but a damaged caption may have written to it. |
-| `reader.preview(number, edit buffer)` | Decodes the start of an exhibit's caption into a buffer of any size, even 0, and returns a `Preview` with its `size` and `has_more`. A caption that fits is given whole. Otherwise the cut moves back by up to three bytes, so as not to split a UTF-8 character, or the buffer is filled if that doesn't help. The buffer past `size` is left alone. It fails as `read` does, but never for too small a buffer, and any failure leaves the whole buffer alone. |
-| `reader.next(number)`, `reader.previous(number)` | The nearest exhibit number above or below any number, or none. Exhibits with empty captions count, and there's no wrapping round. |
-
-A guide can decode straight into the line that's on show. **The one failure that can write to the buffer is a read that refuses a damaged caption,** since preventing that would slow every read. Redraw the line after one.
-
-A preview keeps each UTF-8 character whole, but what a visitor sees as one sign can be several of those. So the cut can part a letter from its combining accent, or the two halves of a flag.
-
-There's no checksum, so damage can give wrong text or wrong numbers, and often does so with no error. A guide whose memory can decay should check its whole copy before opening it, for example against a hash that was made when it was packed. A pack that you didn't make can have a `longest` of up to eight times its own size, so check that before you allocate, or read into a fixed buffer.
-
-demo/main.stet is a tiny audio guide: build it with `stet build demo/main.stet -o tmp/demo`, and run `tmp/demo`.
-
 `stet add`, and your program's first proof or release, each check this package's proofs again. That takes one to three minutes on four cores, and the results are then cached. Running and building don't wait for it.
 
-## How it works
-- **The code** is the smallest with no word over 15 bits, found by package-merge. Only its lengths are stored, in a header of 156 bytes. src/layout.stet describes the format.
-- **The index** has a position for every 32 captions and a short offset for each, which is about two bytes a caption. It finds any caption in constant time. `open` reads it up to the first caption with enough bits for `longest`, which in prose is one of the first few.
-- **The exhibit numbers** are a sorted table in front of the plain list's pack. They add 9 bytes, plus 4 for each exhibit, or 2 if all are below 65,536. Numbers with no gaps add 13 bytes in all. `open` checks the whole table, and a read or a step finds its number by binary search, or by subtraction if there are no gaps.
-- **The packer** counts and encodes two bytes at a time, in parts of about a megabyte. A part's counts say where the next one starts, so each is written straight to its place. It uses about 145 KB of stack on each thread.
-- **The decoder** looks up 10 bits at a time, which gives one or two bytes. Longer codes go through a second table.
-- **A read** decodes four stretches of the caption side by side, in about 3 KB of stack. Three of them guess where a code starts, and a guess is only used if the stretch before it ends exactly there (src/lanes.stet). With a buffer of fewer than `longest` bytes, it first goes through the caption one code at a time to see whether it fits, which is slower.
-- **A preview** checks the whole caption, one code at a time, and only then decodes what fits into the buffer. So it refuses a damaged caption even if the damage is past the cut, and its time grows with the caption's size. src/cut.stet chooses the cut.
+For a longer example, demo/main.stet is a tiny audio guide. Build it with `stet build demo/main.stet -o tmp/demo`, and run `tmp/demo`.
 
-## Speed
-bench/main.stet packs 100,000 invented captions from 30.1 MB into 17.1 MB, and reads them all back in a shuffled order. On a shared Xeon server, packing takes about 11 ms on four cores or 30 ms on one, and reading takes about 70 ms on one. The file says how to run it, and has some unusual loads too. test/full_size.stet times a collection of that size under scattered numbers, where previewing them all into 32 bytes takes about 250 ms. Reading each into a buffer of just its own size takes about as long, and previewing each in full takes about 500 ms.
+## The calls
+They're all in captions.stet. Each error that they fail with can be shown as it is, as in `"{error}"`.
+
+| Call | What it does |
+|-|-|
+| `pack_numbered(exhibits)` | Packs captions under the museum's own exhibit numbers. |
+| `pack(captions)` | Packs a plain list of captions, which are numbered from 0. |
+| `open(packed)` | Returns a `Reader` for either kind of pack. |
+| `reader.count` | Says how many exhibits there are. |
+| `reader.longest` | Gives the size of a buffer that holds any caption. |
+| `reader.read(number, edit buffer)` | Decodes a whole caption, and returns its size. |
+| `reader.preview(number, edit buffer)` | Decodes as much of a caption as fits. |
+| `reader.next(number)` | Finds the nearest exhibit number above a number. |
+| `reader.previous(number)` | Finds the nearest exhibit number below a number. |
+
+### Packing a gallery
+`pack_numbered` takes pairs of an exhibit number and a caption. A number can be from 0 to 999,999,999, and a caption can be any bytes. The same pairs give the same bytes in any order.
+
+It fails with a `PackError` if a number is `out_of_range` or `given_twice`, and that error holds the lowest faulty number. If the numbers are sound but the captions come to 2^52 bytes or more, it fails with `too_large`.
+
+`pack` takes a plain list, and makes what this page calls a plain pack. A caption's exhibit number is then its position, from 0, with no upper limit. For a list of Texts, pass `texts.map(text => text.bytes)`. The captions have to come to fewer than 2^52 bytes, or `pack` panics. Checking that gives your call a warning, which `// allow(slow-guard): why` silences.
+
+A large collection is packed on all cores, in runs of at least 256 captions. The same captions always give the same bytes, however many cores there are.
+
+### Reading a caption
+`open` returns a `Reader`, which borrows the pack's bytes. It fails with an `OpenError` if the exhibit numbers, the header, the code lengths or the pack's size is impossible.
+
+`read` decodes a caption into the start of your buffer. It fails with a `ReadError` if no exhibit has that number, if the buffer is too small, or if it finds that the caption is damaged. A damaged caption may run past its bounds, have bits that aren't a code, or be longer than `longest`.
+
+A guide can decode straight into the line that's on show, since an unknown number or too small a buffer leaves the whole buffer alone. **The one failure that can write to the buffer is a read that refuses a damaged caption,** since preventing that would slow every read. Redraw the line after one.
+
+### Previewing a caption
+`preview` decodes the start of a caption into a buffer of any size, even 0. It returns a `Preview`, whose `size` says how many bytes it gave and whose `has_more` says whether it left any out. The buffer past `size` is left alone.
+
+A caption that fits is given whole. Otherwise the cut moves back by up to three bytes, so as not to split a UTF-8 character, and if that doesn't help, the buffer is filled. What a visitor sees as one sign can be several characters, so the cut can still part a letter from its combining accent, or the two halves of a flag.
+
+A preview fails as a read does, but never for too small a buffer, and any failure leaves the whole buffer alone. It checks the whole caption, so it refuses one that's damaged past the cut, and its time grows with the caption's size.
+
+### Stepping through the exhibits
+`next` and `previous` start from any number, even one that no exhibit has. Exhibits with empty captions count. The steps don't wrap round, so they give none past either end.
+
+### If a pack may be damaged
+**There's no checksum,** so damage can give wrong text or wrong numbers, and often does so with no error. A guide whose memory can decay should check its whole copy before opening it, for example against a hash that was made when it was packed.
+
+A pack that you didn't make can have a `longest` of up to eight times its own size. Check that before you allocate, or read into a fixed buffer.
 
 ## What's proved
 These are proved of the code that runs, for both kinds of pack unless a rule names one. The claims are on the public calls in captions.stet, and in proved.stet. src/format.stet says what a pack's bytes mean, src/cut.stet says where a preview ends, and src/walk.stet is the bit-by-bit walk.
@@ -92,17 +111,31 @@ These rules are about what a pack's bytes say now, which may not be what was pac
 - **Nothing panics or hangs.** That holds for `open`, `read`, `preview`, `next` and `previous` on any bytes, for `pack_numbered` on any pairs, and for `pack` on any collection within its limit.
 - **`open`, `read`, `preview`, `next` and `previous` never allocate.** The compiler checks this in the package's own native build. It isn't checked again in your program, or for JavaScript.
 
-The proofs take it that memory and stack don't run out, that Stet's standard library does what it claims, and that a parallel loop gives a plain loop's result.
+The proofs take it that memory and stack don't run out, that Stet's standard library does what it claims, and that a parallel loop gives an ordinary loop's result.
 
 ## What's checked at run time
 - `pack` panics if the captions come to 2^52 bytes or more.
 
 ## What's only tested
-- Which `OpenError` a bad pack gets. That it's refused is proved.
-- A pack has the same bytes as a plain packer's, however it's divided into parts. A small one is worked by hand, and four full-size ones are those that the first version wrote.
+- A bad pack gets the right `OpenError`. That it's refused at all is proved.
+- A pack has the same bytes as a slow model's, however it's divided into parts. A small one is worked by hand, and four full-size ones are those that the first version wrote.
 - A preview of UTF-8 is itself UTF-8, with every character that fits. The rule for the cut is proved in terms of bytes.
 - The tables fit in 5 KiB, and the index takes about two bytes for a caption of ordinary size.
 - Packing and reading back 100,000 captions takes under three seconds, as a plain list or under scattered numbers (test/full_size.stet). So does packing, stepping and previewing, and so does a round of reads or previews into buffers that each caption only just fits in, or of reads into ones that are a byte short. Those times are the only check that reading, previewing and stepping don't go through the exhibits one by one.
 - A new program can add the package with no warning of a panic or a hang, and release the example above with no warning to silence. That's slow/importer.sh, which takes minutes and isn't run by `stet test`. Run it after you change a proof, since an importer's proofs can fail where the package's own pass.
 
-The amounts of stack and the times given above aren't checked by anything.
+The amounts of stack and the times given below aren't checked by anything.
+
+## How it works
+- **The code** is the smallest with no word over 15 bits, found by package-merge. Only its lengths are stored, in a header of 156 bytes. src/layout.stet describes the format.
+- **The index** has a position for every 32 captions and a short offset for each, which is about two bytes a caption. It finds any caption in constant time. `open` reads it up to the first caption with enough bits for `longest`, which in prose is one of the first few. One very long caption widens every caption's offset.
+- **The exhibit numbers** are a sorted table in front of the plain list's pack. They add 9 bytes, plus 4 for each exhibit, or 2 if all are below 65,536. Numbers with no gaps add 13 bytes in all. `open` checks the whole table, and a read or a step finds its number by binary search, or by subtraction if there are no gaps.
+- **The packer** counts and encodes two bytes at a time, in parts of about a megabyte. A part's counts say where the next one starts, so each is written straight to its place. It uses about 145 KB of stack on each thread (src/packer.stet).
+- **The decoder** looks up 10 bits at a time, which gives one or two bytes. Longer codes go through a second table. The tables take 3,616 bytes, whatever the code.
+- **A read** decodes four stretches of the caption side by side, in about 3 KB of stack. Three of them guess where a code starts, and a guess is only used if the stretch before it ends exactly there (src/lanes.stet). With a buffer of fewer than `longest` bytes, it first goes through the caption one code at a time to see whether it fits, which is slower.
+- **A preview** checks the whole caption, one code at a time, and only then decodes what fits into the buffer. src/cut.stet chooses the cut.
+
+## Speed
+bench/main.stet packs 100,000 invented captions from 30.1 MB into 17.1 MB, and reads them all back in a shuffled order. On a shared Xeon server, packing takes about 11 ms on four cores or 30 ms on one, and reading takes about 70 ms on one. The file says how to run it, and has some unusual loads too.
+
+test/full_size.stet times a collection of that size too. Previewing every caption into 32 bytes takes about 180 ms. Reading each into a buffer of just its own size takes about as long, and previewing each in full takes about 300 ms.

@@ -434,7 +434,6 @@ fn Decoder.decode_without_lanes(
     // A link uses no bits, so the lookups after it all found the same link. Its code is well inside
     // the bits, so this fast loop does without a cursor and its checks.
     if step == 0 {
-      proof next_code(@lengths, bits.peek(bytes, at), bytes, at, 57)
       proof takes_step(@lengths, bytes, done.at, had, at, output[..written], end, output.size)
       symbol = @symbol_at(bits.peek(bytes, at)) else fail :unknown_code
       output[written] = symbol
@@ -446,6 +445,7 @@ fn Decoder.decode_without_lanes(
   // A whole pass could now overshoot the bits or the output, so each code is checked.
   var cursor = Cursor(at)
   while cursor.at < limit {
+    // The cursor's window has the bits that come next.
     invariant cursor.is_over(bytes) and 0 <= cursor.at <= end
 
     // The symbols written so far are those that the bits so far spell.
@@ -478,6 +478,7 @@ pub fn Decoder.measure(self, bytes: [u8], start: Int, end: Int, max_size: Size) 
   var cursor = Cursor(start), size = 0
   spec var text: [u8] = []
   while cursor.at < end {
+    // The cursor's window has the bits that come next.
     invariant cursor.is_over(bytes) and 0 <= cursor.at <= end
 
     // The text is what the bits so far spell.
@@ -531,7 +532,10 @@ pub fn Decoder.decode_start(
     // The bits from here on spell the rest of the text, and the output has the part before it.
     spec rest = walk.walk(@lengths, bytes, cursor.at, end, max_size - kept)
 
+    // The cursor's window has the bits that come next.
     invariant cursor.is_over(bytes) and 0 <= cursor.at <= end
+
+    // Measuring found no fault, so no step from here can fail.
     invariant rest.error is none and rest.text == walked.text[kept..]
     invariant kept <= output.size and output == walked.text[..kept] + (old output)[kept..]
 

@@ -188,7 +188,6 @@ proof fn takes_step(
 
   if owner(lengths, number_at(bytes, at, max_length)) is some(symbol) {
     walk.code_is_owned(lengths, bytes, at, symbol)
-    walk.spells_one(lengths, bytes, at, symbol)
   }
 
   walk_follows(lengths, bytes, from, had, at, has, end, room)
